@@ -1,4 +1,6 @@
-// Black and white pictures, packed as a label's panel takes them.
+// Black and white pictures, packed as a label's panel takes them: row by row, eight pixels to a
+// byte, with the leftmost in the top bit and 1 for black. A "column" is one byte wide.
+import sha256
 
 pub const max_side = 1024
 
@@ -6,3 +8,25 @@ pub type Side = Int where 1 <= it <= max_side
 
 // The size of a label's screen, in pixels.
 pub data Panel { width: Side, height: Side }
+
+pub fn Panel.columns(self) -> Side { (@width + 7) / 8 }
+
+pub fn Panel.byte_count(self) -> Size { @columns() * @height }
+
+pub data Picture { panel: Panel, bytes: List<u8> } where bytes.size == panel.byte_count()
+
+pub fn Picture.byte_at(self, column: Int, row: Int) -> u8 {
+  require 0 <= column < @panel.columns(), 0 <= row < @panel.height
+
+  @bytes[row * @panel.columns() + column]
+}
+
+// Pictures and transfers are named by a hash of what they hold. Unlike a counter, that means the
+// same to a label and to the server even after one of them has lost its data.
+pub type Fingerprint = distinct u64
+
+pub fn fingerprint_of(bytes: [u8]) -> Fingerprint {
+  Fingerprint(sha256.sha256(bytes).be64(0) else panic("a hash has 32 bytes"))
+}
+
+pub fn Picture.fingerprint(self) -> Fingerprint { fingerprint_of(@bytes) }
