@@ -1,0 +1,84 @@
+// Chooses between a patch and a full image by what they cost a label's battery, and cuts the one
+// that's chosen into pieces.
+import ./patch
+import ./picture { Fingerprint, Panel, Picture }
+
+// With its header and tag, a piece fits in one frame of a low-power radio.
+const piece_size = 96
+
+// What a label spends, in nanojoules.
+const cost_per_piece = 150_000  // For a packet's overhead, and its share of a waking.
+const cost_per_byte_received = 2_000
+const cost_per_byte_copied = 100  // A label copies its old picture before it patches it.
+
+pub table Form | code: u8 {
+  full_image   | 0
+  rectangles   | 1
+}
+
+pub type Transfer {
+  pub readonly form: Form,
+  pub readonly body: List<u8>,
+  pub readonly id: Fingerprint,       // of the body
+  pub readonly picture: Fingerprint,  // of the picture that it makes
+}
+
+// The refresh is left out, since it costs the same whichever form brought the picture.
+fn battery_cost(form: Form, size: Size, panel: Panel) -> Int {
+  copied = if form is :rectangles { panel.byte_count() } else { 0 }
+  size.ceil_div(piece_size) * cost_per_piece
+    + size * cost_per_byte_received
+    + copied * cost_per_byte_copied
+}
+
+// `confirmed` is none if the server doesn't know what the label shows.
+pub fn cheapest(confirmed: Picture?, wanted: Picture) -> Transfer {
+  require if confirmed is some(from) { from.panel == wanted.panel }
+
+  // Either form gives the label exactly the wanted picture.
+  claim match result.form {
+    :full_image => result.body == wanted.bytes
+    :rectangles => confirmed is some(from) and patch.reproduces(result.body, from, wanted)
+  }
+
+  claim result.id == picture.fingerprint_of(result.body) and result.picture == wanted.fingerprint()
+
+  // **Cost.** A partial update is never chosen when a full one costs less, nor the other way round.
+  spec cost = battery_cost(result.form, result.body.size, wanted.panel)
+  claim cost <= battery_cost(:full_image, wanted.bytes.size, wanted.panel)
+  claim if confirmed is some(from) {
+    cost <= battery_cost(:rectangles, patch.between(from, wanted).size, wanted.panel)
+  }
+
+  // Whatever the costs are, a partial update never keeps the radio on for longer than a full one.
+  claim if result.form is :rectangles { result.body.size < wanted.bytes.size }
+
+  if confirmed is some(from) {
+    body = patch.between(from, wanted)
+    full_cost = battery_cost(:full_image, wanted.bytes.size, wanted.panel)
+    if battery_cost(:rectangles, body.size, wanted.panel) < full_cost {
+      return Transfer(:rectangles, body, wanted)
+    }
+  }
+
+  Transfer(:full_image, wanted.bytes, wanted)
+}
+
+fn Transfer.new(form: Form, take body: List<u8>, wanted: Picture) -> Transfer {
+  Transfer { form, id: picture.fingerprint_of(body), body, picture: wanted.fingerprint() }
+}
+
+pub fn Transfer.piece_count(self) -> Size { @body.size.ceil_div(piece_size) }
+
+pub fn Transfer.piece(self, index: Size) -> [u8] {
+  require index < @piece_count()
+
+  @body[index * piece_size..min((index + 1) * piece_size, @body.size)]
+}
+
+// Every byte of a transfer is in one of its pieces, at the place where a label looks for it.
+pub proof fn pieces_make_the_body(transfer: Transfer) {
+  claim every at in 0..transfer.body.size {
+    at / 96 < transfer.piece_count() and transfer.piece(at / 96)[at % 96] == transfer.body[at]
+  }
+}
