@@ -3,4 +3,5 @@ pub type Rejection =
   | unknown  // There's no such command, or it has the wrong number of arguments.
   | bad      // An argument is malformed or out of range.
   | exists   // A label already has that id.
-  | full     // There's no room for another label.
+  | past     // The time for a price to start has gone by.
+  | full     // There's no room for another label, or for another upcoming price on this one.
