@@ -1,9 +1,12 @@
 // The staff's commands. Each is a line of words, and a write is answered once it's on disk.
 import codec
+import time
 import server/rules
 import ./label { LabelId, RadioKey }
-import ./picture { Panel, Side }
+import ./pbm
+import ./picture { Panel, Picture, Side }
 import ./rejection { Rejection }
+import ./schedule { PriceName }
 import ./state { database }
 
 // Returns the reply.
@@ -11,12 +14,35 @@ pub fn run(line: [u8]) -> Text {
   text = line.utf8() else fail Rejection.unknown
   match text.words().list() {
     ["ADD", id, width, height, key] => add(parse_id(id), parse_panel(width, height), parse_key(key))
+    ["REMOVE", id] => remove(parse_id(id))
+    ["SET", id, name, file] => set(parse_id(id), parse_name(name), parse_picture(file), none)
+    ["SET", id, name, file, starts] =>
+      set(parse_id(id), parse_name(name), parse_picture(file), parse_time(starts))
+    ["CANCEL", id] => cancel(parse_id(id))
     else => fail Rejection.unknown
   }
 }
 
 fn add(id: LabelId, panel: Panel, key: RadioKey) -> Text {
   database.change(rules.no_caller(), (state, _) => state.add_label(id, panel, key))
+  "OK"
+}
+
+fn remove(id: LabelId) -> Text {
+  database.change(rules.no_caller(), (state, _) => state.remove_label(id))
+  "OK"
+}
+
+fn set(id: LabelId, name: PriceName, wanted: Picture, starts: Moment?) -> Text {
+  database.change(rules.no_caller(), (state, tx) => {
+    state.set_price(id, name, wanted, starts, tx.now)
+  })
+
+  "OK"
+}
+
+fn cancel(id: LabelId) -> Text {
+  database.change(rules.no_caller(), (state, tx) => state.cancel_upcoming(id, tx.now))
   "OK"
 }
 
@@ -36,3 +62,12 @@ fn parse_key(word: Str) -> RadioKey {
   bytes = codec.from_hex(word) else fail Rejection.bad
   RadioKey.of(bytes) else fail Rejection.bad
 }
+
+fn parse_name(word: Str) -> PriceName { PriceName.of(word) else fail Rejection.bad }
+
+fn parse_picture(word: Str) -> Picture {
+  file = codec.from_base64(word) else fail Rejection.bad
+  pbm.parse(file) else fail Rejection.bad
+}
+
+fn parse_time(word: Str) -> Moment { time.parse(word) else fail Rejection.bad }

@@ -1,5 +1,7 @@
 // These tests run the real main on a simulated network, disk and clock.
+import codec
 import server/scenarios { power_loss, start, write_bytes }
+import ./drawing { Block, usual_panel }
 
 with scenarios
 
@@ -24,6 +26,13 @@ fn command(line: Str, connection: Str = "staff") -> Text {
   scenarios.close(connection)
   reply
 }
+
+// Each price's picture is a block with that many rows.
+fn pixels(price: Int) -> List<u8> {
+  drawing.with_blocks(usual_panel, [Block { x: 80, y: 0, width: 160, height: price }]).bytes
+}
+
+fn upload(price: Int) -> Text { codec.base64(concat(["P4 296 128\n", pixels(price)])) }
 
 test "a label is added once, and survives a power failure" {
   with_server(() => {
@@ -56,5 +65,25 @@ test "nothing runs without a good token" {
     reply = write_bytes("stranger", "{first_line}\nADD 1 8 8 {key}\n", 10s)
     expect reply.bytes() == "ERR denied\n" and reply.is_closed()
     expect command("ADD 1 8 8 {key}") == "OK"
+  })
+}
+
+test "a price needs a label, a picture of its size, and a start that's still to come" {
+  with_server(() => {
+    expect command("ADD 1 296 128 {key}") == "OK"
+    expect command("ADD 2 128 296 {key}") == "OK"
+    expect command("SET 1 2-for-€3 {upload(10)}") == "OK"
+    expect command("SET 1 10 {upload(10)} 9999-12-31T23:59:59Z") == "OK"
+    expect command("SET 1 10 {upload(10)} 1970-01-01T00:00:00Z") == "ERR past"
+    expect command("SET 1 10 {upload(10)} tomorrow") == "ERR bad"
+    expect command("SET 1 1\0 {upload(10)}") == "ERR bad"
+    expect command("SET 1 10 {upload(10)[..400]}") == "ERR bad"
+    expect command("SET 2 10 {upload(10)}") == "ERR size"
+
+    expect command("CANCEL 1") == "OK"
+    expect command("REMOVE 1") == "OK"
+    for line in ["SET 1 10 {upload(10)}", "CANCEL 1", "REMOVE 1"] {
+      expect command(line) == "ERR missing"
+    }
   })
 }

@@ -3,5 +3,7 @@ pub type Rejection =
   | unknown  // There's no such command, or it has the wrong number of arguments.
   | bad      // An argument is malformed or out of range.
   | exists   // A label already has that id.
+  | missing  // No label has that id.
+  | size     // The picture isn't the size of the label's screen.
   | past     // The time for a price to start has gone by.
   | full     // There's no room for another label, or for another upcoming price on this one.

@@ -8,7 +8,7 @@ import ./commands
 import ./rejection { Rejection }
 
 const max_sign_in_size = 512
-const max_command_size = 512
+const max_command_size = 256 << 10  // The largest picture takes 171 KiB in base64.
 
 const options: listener.Options = listener.Options {
   idle_timeout: 5m,
