@@ -19,8 +19,7 @@ pub table Form | code: u8 {
 pub type Transfer {
   pub readonly form: Form,
   pub readonly body: List<u8>,
-  pub readonly id: Fingerprint,       // of the body
-  pub readonly picture: Fingerprint,  // of the picture that it makes
+  pub readonly id: Fingerprint,  // of the body
 }
 
 // The refresh is left out, since it costs the same whichever form brought the picture.
@@ -41,7 +40,7 @@ pub fn cheapest(confirmed: Picture?, wanted: Picture) -> Transfer {
     :rectangles => confirmed is some(from) and patch.reproduces(result.body, from, wanted)
   }
 
-  claim result.id == picture.fingerprint_of(result.body) and result.picture == wanted.fingerprint()
+  claim result.id == picture.fingerprint_of(result.body)
 
   // **Cost.** A partial update is never chosen when a full one costs less, nor the other way round.
   spec cost = battery_cost(result.form, result.body.size, wanted.panel)
@@ -57,15 +56,15 @@ pub fn cheapest(confirmed: Picture?, wanted: Picture) -> Transfer {
     body = patch.between(from, wanted)
     full_cost = battery_cost(:full_image, wanted.bytes.size, wanted.panel)
     if battery_cost(:rectangles, body.size, wanted.panel) < full_cost {
-      return Transfer(:rectangles, body, wanted)
+      return Transfer(:rectangles, body)
     }
   }
 
-  Transfer(:full_image, wanted.bytes, wanted)
+  Transfer(:full_image, wanted.bytes)
 }
 
-fn Transfer.new(form: Form, take body: List<u8>, wanted: Picture) -> Transfer {
-  Transfer { form, id: picture.fingerprint_of(body), body, picture: wanted.fingerprint() }
+fn Transfer.new(form: Form, take body: List<u8>) -> Transfer {
+  Transfer { form, id: picture.fingerprint_of(body), body }
 }
 
 pub fn Transfer.piece_count(self) -> Size { @body.size.ceil_div(piece_size) }

@@ -1,0 +1,81 @@
+// Decides what to tell a label that has woken.
+import ./picture { Fingerprint }
+import ./report { Report, window }
+import ./transfer { Form, Transfer }
+
+// The longest that a new price waits for its label to wake.
+const usual_sleep = 60
+
+pub type SleepSeconds = Int where 1 <= it <= usual_sleep
+
+pub data Piece { index: Size, bytes: List<u8> }
+
+pub type Order =
+  | receive(transfer: Fingerprint, pieces: List<Piece>)
+  | show(transfer: Fingerprint, form: Form, picture: Fingerprint)
+  | sleep(seconds: SleepSeconds)
+
+// The next picture that a label has to show. `starts_in` is none once its price has started.
+pub data Update { picture: Fingerprint, transfer: Transfer, starts_in: Duration? }
+
+spec fn is_safe_to_show(report: Report, update: Update) -> Bool {
+  is_whole = 96 * Int(report.first_missing) >= update.transfer.body.size
+  is_unmixed = report.transfer == update.transfer.id
+  is_whole and is_unmixed and update.starts_in is none and report.millivolts >= 2400
+}
+
+pub fn choose(report: Report, next: Update?) -> Order {
+  // **A safe time.** A label is told to show a picture as soon as that's safe, and never before.
+  claim (result is :show(..)) == (next is some(update) and is_safe_to_show(report, update))
+  claim if result is :show(transfer, form, picture) and next is some(update) {
+    transfer == update.transfer.id and form == update.transfer.form and picture == update.picture
+  }
+
+  // Pieces are sent whenever some are missing, and each is a true piece of the transfer it names.
+  claim if next is some(update) and report.millivolts >= 2400 {
+    (result is :receive(..))
+      == (report.transfer != update.transfer.id
+        or report.first_missing < update.transfer.piece_count())
+  }
+
+  claim if result is :receive(transfer, pieces) {
+    next is some(update)
+      and transfer == update.transfer.id
+      and are_worth_sending(pieces, report, update.transfer)
+  }
+
+  if report.is_battery_low() { return :sleep(usual_sleep) }
+  Update { picture, transfer, starts_in } = next else return :sleep(usual_sleep)
+
+  if report.transfer != transfer.id or report.first_missing < transfer.piece_count() {
+    :receive(transfer.id, missing_pieces(report, transfer))
+  } else if starts_in is some(delay) {
+    :sleep(delay.micros().ceil_div(1_000_000).clamp(1, usual_sleep))
+  } else {
+    :show(transfer.id, transfer.form, picture)
+  }
+}
+
+spec fn are_worth_sending(pieces: [Piece], report: Report, transfer: Transfer) -> Bool {
+  pieces.size <= report.room and every piece in pieces {
+    piece.index < transfer.piece_count()
+      and piece.bytes == transfer.piece(piece.index)
+      and not report.has_piece(transfer.id, piece.index)
+  }
+}
+
+fn missing_pieces(report: Report, transfer: Transfer) -> List<Piece> {
+  claim are_worth_sending(result, report, transfer)
+
+  first: Size = if report.transfer == transfer.id { report.first_missing } else { 0 }
+  var pieces = List<Piece>()
+  for index in first..min(first + 1 + window, transfer.piece_count()) {
+    invariant are_worth_sending(pieces, report, transfer)
+
+    if pieces.size < report.room and not report.has_piece(transfer.id, index) {
+      pieces.push(Piece { index, bytes: transfer.piece(index) })
+    }
+  }
+
+  pieces
+}

@@ -1,0 +1,55 @@
+import ./drawing { usual_panel }
+
+const blank: Transfer = transfer.cheapest(none, drawing.with_blocks(usual_panel, []))  // 50 pieces
+
+fn update(starts_in: Duration? = none) -> Update {
+  Update { picture: Fingerprint(2), transfer: blank, starts_in }
+}
+
+fn holding(first_missing: u16, later_pieces: u16 = 0, room: report.Room = 4) -> Report {
+  Report {
+    waking: 1,
+    panel: usual_panel,
+    showing: Fingerprint(1),
+    transfer: blank.id,
+    first_missing,
+    later_pieces,
+    room,
+    millivolts: 2400,
+  }
+}
+
+fn sent_to(label: Report) -> List<Int> {
+  :receive(_, pieces) = choose(label, update()) else return []
+  pieces.map(piece => piece.index)
+}
+
+test "a label gets the first pieces that it lacks, as many as it has room for" {
+  expect sent_to(holding(0)) == [0, 1, 2, 3]
+  expect sent_to(holding(5, later_pieces: 0b1011)) == [5, 8, 10, 11]
+  expect sent_to(holding(49)) == [49]
+}
+
+test "a label gets no piece that it couldn't keep track of" {
+  expect sent_to(holding(5, later_pieces: 0x7fff)) == [5, 21]
+  expect sent_to(holding(0, room: 255)).size == 17
+}
+
+test "a label with all of another transfer starts again" {
+  expect sent_to(Report { ..holding(50, later_pieces: 0xffff), transfer: Fingerprint(7) })
+    == [0, 1, 2, 3]
+}
+
+test "a whole picture is shown once its price has started, and the label sleeps till then" {
+  expect choose(holding(0), update(starts_in: 24h)) is :receive(..)
+  expect choose(holding(50), update(starts_in: 24h)) == :sleep(60)
+  expect choose(holding(50), update(starts_in: 7001ms)) == :sleep(8)
+  expect choose(holding(50), update(starts_in: 1us)) == :sleep(1)
+  expect choose(holding(50), update()) == :show(blank.id, :full_image, Fingerprint(2))
+}
+
+test "a label with a weak battery is left to sleep" {
+  expect choose(Report { ..holding(each(0, 50)), millivolts: 2399 }, update()) == :sleep(60)
+}
+
+expect choose(holding(50), none) == :sleep(60)
