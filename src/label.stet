@@ -1,17 +1,25 @@
 // What the server knows about one label.
 import server/store
 import ./picture { Fingerprint, Panel }
-import ./schedule { Schedule }
+import ./report { Report }
+import ./schedule { Price, Schedule }
 
 pub type LabelId = u32
 
 // The secret that a label shares with the server.
 pub type RadioKey = List<u8> where it.size == 16
 
+pub data Waking { at: Moment, report: Report }
+
 pub type Label {
   pub readonly panel: Panel,
   pub readonly key: RadioKey,
   pub schedule: Schedule = Schedule(),
+  pub readonly last_waking: Waking? = none,
+  // What it showed at that waking, or none if the server doesn't know that picture.
+  pub readonly confirmed: Price? = none,
+  // What it was then told to show. Only its next waking says whether it did.
+  pub readonly told: Price? = none,
 }
 
 pub Label is store.Row
@@ -20,6 +28,37 @@ pub fn Label.new(panel: Panel, key: RadioKey) -> Label { Label { panel, key } }
 
 // The pictures that have to be kept for this label.
 pub fn Label.pictures(self) -> List<Fingerprint> {
-  [@schedule.current].filter_map(price => price?.picture)
-    + @schedule.upcoming.map(price => price.picture)
+  (@recognized_prices() + @schedule.upcoming).map(price => price.picture)
 }
+
+// The newest comes first, since two prices may have the same picture.
+fn Label.recognized_prices(self) -> List<Price> {
+  [@schedule.current, @told, @confirmed].filter_map(price => price)
+}
+
+// Records a waking. Returns false for a late or repeated report, which may no longer be true.
+pub fn Label.hear(edit self, report: Report, now: Moment) -> Bool {
+  claim result == (report.waking > (old @last_waking?.report.waking else 0))
+  claim result or identical(self, old self)
+
+  // Only the label's own word confirms a picture.
+  claim if result and @confirmed is some(price) { price.picture == report.showing }
+
+  if report.waking <= (@last_waking?.report.waking else 0) { return false }
+  @schedule.advance(now)
+  @confirmed = @recognized_prices().first_where(price => price.picture == report.showing)
+  @told = none
+  @last_waking = Waking { at: now, report }
+  true
+}
+
+// Returns the first price whose picture the label doesn't show, and when it starts if it hasn't
+// yet.
+pub fn Label.next_price(self) -> (Price, Moment?)? {
+  showing = @confirmed?.picture
+  if @schedule.current is some(current) and current.picture != showing { return (current, none) }
+  upcoming = try @schedule.upcoming.first_where(price => price.picture != showing)
+  (upcoming, upcoming.starts)
+}
+
+pub fn Label.note_told_to_show(edit self) { @told = @schedule.current }

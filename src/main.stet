@@ -1,16 +1,19 @@
-// shelf-labels --staff HOST:PORT --data FOLDER
+// shelf-labels --radio HOST:PORT --staff HOST:PORT --data FOLDER
 //
-// Keeps a store's electronic shelf labels showing the right pictures. README.md has the commands.
+// Keeps a store's electronic shelf labels showing the right pictures. README.md has the staff's
+// commands, and PROTOCOL.md has the labels' packets.
 import cli
 import net
 import system
 import tasks
 import server/config
 import server/saved_state
+import ./radio
 import ./staff
 import ./state { database }
 
 data Options is cli.Cli {
+  radio: net.Address,  // where labels send their datagrams, over UDP
   staff: net.Address,  // where staff connect, over TCP
   data: cli.File,      // the folder that holds the labels and their pictures
 }
@@ -22,8 +25,20 @@ fn main() {
   options = cli.read<Options>("shelf-labels")
   tokens = config.tokens_from_env("TOKENS")
   with saved_state.Store = database.open_in(options.data.path()) {
-    database.upkeep().run(() => {
-      if not staff.serve(options.staff, tokens) { tasks.quit(1) }
-    })
+    database.upkeep().run(() => serve(options, tokens))
   }
+}
+
+// The staff's listener handles a shutdown, and the radio stops with it.
+fn serve(options: Options, tokens: config.Tokens) {
+  socket = net.listen_udp(options.radio.host, options.radio.port)
+  has_listened = staff.serve(options.staff, tokens, background: () => {
+    radio.serve(socket)
+    if not tasks.is_canceled() {
+      Log.line("the radio's socket failed")
+      tasks.quit(1)
+    }
+  })
+
+  if not has_listened { tasks.quit(1) }
 }

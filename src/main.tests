@@ -1,7 +1,8 @@
 // These tests run the real main on a simulated network, disk and clock.
 import codec
-import server/scenarios { power_loss, start, write_bytes }
+import server/scenarios { power_loss, start, udp_connect_to, write_bytes }
 import ./drawing { Block, usual_panel }
+import ./firmware { Device }
 
 with scenarios
 
@@ -11,7 +12,15 @@ const key = "000102030405060708090a0b0c0d0e0f"
 fn with_server(scenario: fn()) {
   scenarios.run(
     main,
-    settings: ["TOKENS=ann:{token}", "--staff", "127.0.0.1:8090", "--data", "data"],
+    settings: [
+      "TOKENS=ann:{token}",
+      "--radio",
+      "127.0.0.1:8091",
+      "--staff",
+      "127.0.0.1:8090",
+      "--data",
+      "data",
+    ],
     scenario,
   )
 }
@@ -33,6 +42,47 @@ fn pixels(price: Int) -> List<u8> {
 }
 
 fn upload(price: Int) -> Text { codec.base64(concat(["P4 296 128\n", pixels(price)])) }
+
+// Sends a datagram from a label's address, and returns the replies.
+fn transmit(id: u32, datagram: [u8]) -> List<List<u8>> {
+  udp_connect_to("label-{id}", 8091)
+  var replies = List<List<u8>>(), reply = write_bytes("label-{id}", datagram, 200ms).bytes()
+  while not reply.is_empty() {
+    replies.push(reply)
+    reply = write_bytes("label-{id}", [], 10ms).bytes()
+  }
+
+  replies
+}
+
+// Wakes a label once, and returns what each reply told it.
+fn wake(edit device: Device) -> List<Text> {
+  replies = transmit(device.id, device.wake())
+  replies.map(reply => device.obey(reply))
+}
+
+// Wakes a label until it gets something other than pieces, and returns that.
+fn download(edit device: Device) -> Text {
+  for _ in 0..100 {
+    if wake(edit device) is [order] and order != "piece" { return order }
+  }
+
+  panic("the transfer doesn't end")
+}
+
+fn set_price(id: u32, price: Int) { expect command("SET {id} {price} {upload(price)}") == "OK" }
+
+// Adds a label, and has it show and confirm a price.
+fn showing(price: Int, id: u32 = 1) -> Device {
+  expect command("ADD {id} 296 128 {key}") == "OK"
+  set_price(id, price)
+  var device = Device { id }
+  expect download(edit device) == "show image"
+  expect wake(edit device) == ["sleep 60"] and device.screen == pixels(price)
+  device
+}
+
+// ## Staff
 
 test "a label is added once, and survives a power failure" {
   with_server(() => {
@@ -85,5 +135,37 @@ test "a price needs a label, a picture of its size, and a start that's still to 
     for line in ["SET 1 10 {upload(10)}", "CANCEL 1", "REMOVE 1"] {
       expect command(line) == "ERR missing"
     }
+  })
+}
+
+// ## Labels
+
+test "a changed price arrives as a patch, over several wakings" {
+  with_server(() => {
+    var device = showing(10)
+    set_price(1, 60)
+    expect wake(edit device).size == 8
+    expect wake(edit device).size == 3 and device.screen == pixels(10)
+    expect wake(edit device) == ["show patch"] and device.screen == pixels(60)
+    expect wake(edit device) == ["sleep 60"]
+  })
+}
+
+test "a label that has lost its picture gets a full image" {
+  with_server(() => {
+    var device = showing(10)
+    device.screen[0] ^= 1
+    expect download(edit device) == "show image" and device.screen == pixels(10)
+  })
+}
+
+test "a WAKE gets no reply if it's forged, repeated, late or from an unknown label" {
+  with_server(() => {
+    var device = showing(10), stranger = Device { id: 2 }
+    late = device.wake()
+    latest = device.wake()
+    expect transmit(1, concat([latest[..latest.size - 8], "12345678"])).is_empty()
+    expect transmit(1, latest).size == 1
+    for ignored in [latest, late, stranger.wake(), [1]] { expect transmit(1, ignored).is_empty() }
   })
 }

@@ -46,7 +46,7 @@ pub fn Wake.report(self, key: RadioKey) -> Report? {
 
 // Each reply's tag covers this packet's, so a label won't obey one that's late or replayed.
 pub fn Wake.replies(self, order: Order, key: RadioKey) -> List<List<u8>> {
-  bodies(order).map(body => body + tag_of(key, body + @tag))
+  bodies(order).map(body => body + tag_of(key, concat([body, @tag])))
 }
 
 fn bodies(order: Order) -> List<List<u8>> {

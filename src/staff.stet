@@ -17,7 +17,7 @@ const options: listener.Options = listener.Options {
 }
 
 // Runs until a shutdown. Returns false if it couldn't listen.
-pub fn serve(address: net.Address, tokens: config.Tokens) -> Bool {
+pub fn serve(address: net.Address, tokens: config.Tokens, background: concurrent fn()) -> Bool {
   listener.serve(
     address.host,
     address.port,
@@ -25,6 +25,7 @@ pub fn serve(address: net.Address, tokens: config.Tokens) -> Bool {
     port => Console.line("listening for staff on {address.line_with_port(port)}"),
     connection => handle_connection(edit connection, tokens),
     send_goodbye,
+    background,
   )
 }
 

@@ -2,9 +2,12 @@
 import server/saved_state
 import server/store
 import ./label { Label, LabelId, RadioKey }
+import ./orders { Order, Update }
 import ./picture { Fingerprint, Panel, Picture }
 import ./rejection { Rejection }
+import ./report { Report }
 import ./schedule { Price, PriceName }
+import ./transfer
 
 const max_labels = 50_000
 
@@ -29,6 +32,8 @@ pub State is saved_state.Stored {
 pub const database = saved_state.Database<State>.new()
 
 pub fn State.label(self, id: LabelId) -> Label { @labels.get(id) else fail Rejection.missing }
+
+// ## What staff do
 
 pub fn State.add_label(edit self, id: LabelId, panel: Panel, key: RadioKey) {
   if @labels.has(id) { fail Rejection.exists }
@@ -68,6 +73,46 @@ pub fn State.cancel_upcoming(edit self, id: LabelId, now: Moment) {
   var label = @label(id)
   label.schedule.cancel_upcoming(now)
   @save(id, label)
+}
+
+// ## What labels do
+
+pub fn State.key_of(self, id: LabelId) -> RadioKey? { @labels.get(id)?.key }
+
+// Records a waking, and returns what to tell the label, or none if the report has to be ignored.
+pub fn State.answer(edit self, id: LabelId, report: Report, now: Moment) -> Order? {
+  // A label is only told to show its current price, and the server remembers that it was.
+  claim if result is some(:show(_, _, shown)) {
+    @labels.get(id) is some(saved)
+      and saved.schedule.current?.picture == shown
+      and saved.told?.picture == shown
+  }
+
+  var label = try @labels.get(id)
+  if not label.hear(report, now) { return none }
+
+  order = orders.choose(report, @next_update(id, label, now))
+  if order is :show(..) { label.note_told_to_show() }
+  @save(id, label)
+  order
+}
+
+// A transfer is planned afresh at each waking, so there's no old plan to cancel when a price
+// changes.
+fn State.next_update(self, id: LabelId, label: Label, now: Moment) -> Update? {
+  (price, starts) = try label.next_price()
+  confirmed = label.confirmed.map(shown => @picture_of(id, shown))
+  Update {
+    picture: price.picture,
+    transfer: transfer.cheapest(confirmed, @picture_of(id, price)),
+    starts_in: starts.map(later => later - now),
+  }
+}
+
+// ## Pictures
+
+fn State.picture_of(self, id: LabelId, price: Price) -> Picture {
+  @pictures.get((id, price.picture)) else panic("State.rules keeps every picture that's needed")
 }
 
 // Saves a label, and drops the pictures that it no longer needs.

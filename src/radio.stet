@@ -1,0 +1,46 @@
+// Answers the labels' datagrams.
+import net
+import tasks
+import server/rules
+import ./packets { Wake }
+import ./state { database }
+
+data Datagram { sender: net.Peer, wake: Wake }
+
+// Runs until it's canceled, or the socket fails.
+pub fn serve(socket: net.Socket) {
+  tasks.workers<Datagram>(
+    limits: tasks.request_limits,
+    () => next_datagram(socket),
+    datagram => {
+      // A reply that can't be sent is like one that's lost, which the next waking makes up for.
+      for reply in replies_to(datagram.wake) { _ = Udp.reply(socket, datagram.sender, reply) }
+    },
+  )
+}
+
+fn next_datagram(socket: net.Socket) -> tasks.Next<Datagram> {
+  var bytes = List<u8>()
+  match Udp.receive(socket, edit bytes, packets.wake_size) {
+    :ok(_, sender) => :ok(Datagram { sender, wake: packets.parse_wake(bytes) else return :not_yet })
+    :refused | :timed_out => :not_yet
+    :closed | :canceled | :malformed => :done
+  }
+}
+
+// An order is saved before it's sent, so a crash can't make the server forget what a label may
+// show.
+fn replies_to(wake: Wake) -> List<List<u8>> {
+  key = database.state().key_of(wake.label) else return []
+  report = wake.report(key) else return []
+
+  order = database.change(rules.no_caller(), (state, tx) => {
+    // Staff may have replaced the label since its key was read.
+    if state.key_of(wake.label) == key { state.answer(wake.label, report, tx.now) } else { none }
+  }) catch e {
+    Log.line("can't save a waking of label {wake.label}: {e}")
+    return []
+  }
+
+  wake.replies(order else return [], key)
+}
