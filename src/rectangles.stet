@@ -26,6 +26,8 @@ pub spec fn Rectangle.has(self, column: Int, row: Int) -> Bool {
   @left <= column < @right and @top <= row < @bottom
 }
 
+spec fn Rectangle.extent(self) -> Int { @right - @left + @bottom - @top }
+
 pub data Change { from: read Picture, to: read Picture } where from.panel == to.panel
 
 pub spec fn Change.is_at(self, column: Int, row: Int) -> Bool {
@@ -47,6 +49,8 @@ pub fn Change.rectangles(self) -> List<Rectangle> {
 // Covers a region's changes with one rectangle, or with those of its two parts if they're cheaper.
 fn Change.cover(self, region: Rectangle) -> List<Rectangle> {
   require region.fits(@to.panel)
+  decreases region.extent()
+  claim terminates
   claim every found in result { found.fits(@to.panel) }
   claim every column: Int, row: Int {
     if region.has(column, row) and @is_at(column, row) {
@@ -59,6 +63,8 @@ fn Change.cover(self, region: Rectangle) -> List<Rectangle> {
   if box.area() <= header_size { return [box] }  // It can't save enough to pay for a second header.
 
   (first, second) = @split(box)
+
+  // allow(deep-input): each level has fewer rows or columns, and a panel has at most 1,152.
   parts = @cover(first) + @cover(second)
   if parts.sum(found => found.bytes_to_send()) < box.bytes_to_send() { parts } else { [box] }
 }
@@ -66,14 +72,15 @@ fn Change.cover(self, region: Rectangle) -> List<Rectangle> {
 // Moves each side of a region inward until it meets a change.
 fn Change.trim(self, region: Rectangle) -> Rectangle {
   require region.fits(@to.panel)
-  claim result.fits(@to.panel)
+  claim result.fits(@to.panel) and result.extent() <= region.extent()
   claim every column: Int, row: Int {
     if region.has(column, row) and @is_at(column, row) { result.has(column, row) }
   }
 
   var box = region
   while box.area() > 0 {
-    invariant box.fits(@to.panel)
+    decreases box.extent()
+    invariant box.fits(@to.panel) and box.extent() <= region.extent()
     invariant every column: Int, row: Int {
       if region.has(column, row) and @is_at(column, row) { box.has(column, row) }
     }
@@ -97,7 +104,8 @@ fn Change.trim(self, region: Rectangle) -> Rectangle {
 // Cuts along an unchanged row or column if there is one, so that a digit or a word stays in one
 // part. Otherwise it halves the longer side.
 fn Change.split(self, box: Rectangle) -> (Rectangle, Rectangle) {
-  require box.fits(@to.panel)
+  require box.fits(@to.panel), box.area() > 1
+  claim result.0.extent() < box.extent() and result.1.extent() < box.extent()
   claim result.0.fits(@to.panel) and result.1.fits(@to.panel)
   claim every column: Int, row: Int {
     if box.has(column, row) { result.0.has(column, row) or result.1.has(column, row) }
