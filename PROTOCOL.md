@@ -23,13 +23,15 @@ A label sends one WAKE datagram, and listens briefly. The server replies with a 
 | later pieces | 2 | Bit n, from the lowest, is set if it has piece `first missing + 1 + n` |
 | room | 1 | How many pieces it will listen for, at least 1 |
 | battery | 2 | In millivolts |
+| ghosts | 1 | How many quick refreshes it has made since its last full one |
 | tag | 8 | The start of the HMAC-SHA-256 of all the above, by the label's 16-byte key |
 
 | Reply | Kind | Fields, and their bytes | What the label does |
 |-|-|-|-|
 | PIECE | 2 | transfer 8, number 2, data | Keeps it. If it's of a different transfer, the label **first drops every piece that it has**. |
-| SHOW | 3 | transfer 8, fingerprint 8, form 1 | Joins its pieces into a whole picture (form 0) or a patch (1), shows the result if it has that fingerprint, and drops the pieces either way. |
+| SHOW | 3 | transfer 8, fingerprint 8, form 1, refresh 1 | Joins its pieces into a whole picture (form 0) or a patch (1), shows the result if it has that fingerprint, and drops the pieces either way. The refresh is quick (0) or full (1). |
 | SLEEP | 4 | seconds 2 | Sleeps for that long. |
+| CLEAN | 5 | | Draws its picture again with a full refresh, and keeps its pieces. |
 
 Each reply ends with a tag too, which is made from the reply followed by the WAKE's tag. A label ignores a reply unless its tag is right for the latest WAKE. After anything but a SLEEP, it wakes again as soon as its battery allows.
 

@@ -10,6 +10,7 @@ pub data Device {
   height: u16 = 128,
   room: u8 = 8,
   millivolts: u16 = 3000,
+  ghosts: u8 = 0,
   waking: u32 = 0,
   wake_tag: List<u8> = [],
   screen: List<u8> = [],
@@ -45,6 +46,7 @@ pub fn Device.wake(edit self) -> List<u8> {
   packet.put_be16(u16(later_pieces))
   packet.push(@room)
   packet.put_be16(@millivolts)
+  packet.push(@ghosts)
   @wake_tag = tag(packet)
   packet + @wake_tag
 }
@@ -69,12 +71,17 @@ pub fn Device.obey(edit self, reply: [u8]) -> Text {
       _ = input.bytes(16)
       joined = @pieces.keys().sorted().flat_map(index => @pieces.get(index) else [])
       is_patch = input.u8() == 1
+      @ghosts = if input.u8() == 1 { 0 } else { @ghosts + 1 }
       @screen = if is_patch { patched(@screen, @width, joined) } else { joined }
       @pieces = Map()
       @transfer = 0
       if is_patch { "show patch" } else { "show image" }
     }
     4 => "sleep {input.be16()}"
+    5 => {
+      @ghosts = 0
+      "clean"
+    }
     else => panic("there's no such reply")
   }
 }

@@ -1,4 +1,4 @@
-// shelf-labels --radio HOST:PORT --staff HOST:PORT --data FOLDER
+// shelf-labels --radio HOST:PORT --staff HOST:PORT --data FOLDER [--quiet-from H] [--quiet-until H]
 //
 // Keeps a store's electronic shelf labels showing the right pictures. README.md has the staff's
 // commands, and PROTOCOL.md has the labels' packets.
@@ -6,16 +6,20 @@ import cli
 import net
 import system
 import tasks
+import zone
 import server/config
 import server/saved_state
+import ./ghosting { Hour, QuietHours }
 import ./radio
 import ./staff
 import ./state { database }
 
 data Options is cli.Cli {
-  radio: net.Address,  // where labels send their datagrams, over UDP
-  staff: net.Address,  // where staff connect, over TCP
-  data: cli.File,      // the folder that holds the labels and their pictures
+  radio: net.Address,     // where labels send their datagrams, over UDP
+  staff: net.Address,     // where staff connect, over TCP
+  data: cli.File,         // the folder that holds the labels and their pictures
+  quiet_from: Hour = 2,   // the local hour from which labels may flash to clear ghosting
+  quiet_until: Hour = 5,  // the local hour at which that stops
 }
 
 // The exit code is 2 for a bad setting, 3 if the data is in use, 4 if it's damaged, and 1 for any
@@ -31,9 +35,15 @@ fn main() {
 
 // The staff's listener handles a shutdown, and the radio stops with it.
 fn serve(options: Options, tokens: config.Tokens) {
+  quiet_hours = QuietHours {
+    from: options.quiet_from,
+    until: options.quiet_until,
+    zone: zone.local(system.time_zone()),
+  }
+
   socket = net.listen_udp(options.radio.host, options.radio.port)
   has_listened = staff.serve(options.staff, tokens, background: () => {
-    radio.serve(socket)
+    radio.serve(socket, quiet_hours)
     if not tasks.is_canceled() {
       Log.line("the radio's socket failed")
       tasks.quit(1)

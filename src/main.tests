@@ -1,6 +1,6 @@
 // These tests run the real main on a simulated network, disk and clock.
 import codec
-import server/scenarios { power_loss, start, udp_connect_to, write_bytes }
+import server/scenarios { checkpoint, move_clock, power_loss, start, udp_connect_to, write_bytes }
 import ./drawing { Block, usual_panel }
 import ./firmware { Device }
 
@@ -21,8 +21,19 @@ fn with_server(scenario: fn()) {
       "--data",
       "data",
     ],
-    scenario,
+    () => {
+      skip_to_hour(12)
+      scenario()
+    },
   )
+}
+
+fn server_time() -> Moment { Moment.from_ms(checkpoint().at) }
+
+// Moves the server's clock to that hour of the next day.
+fn skip_to_hour(hour: Int) {
+  now = server_time()
+  move_clock(now.round_down(24h) + 1h * (24 + hour) - now)
 }
 
 fn send(connection: Str, line: Str) -> Text {
@@ -167,5 +178,35 @@ test "a WAKE gets no reply if it's forged, repeated, late or from an unknown lab
     expect transmit(1, concat([latest[..latest.size - 8], "12345678"])).is_empty()
     expect transmit(1, latest).size == 1
     for ignored in [latest, late, stranger.wake(), [1]] { expect transmit(1, ignored).is_empty() }
+  })
+}
+
+// ## Ghosting
+
+test "by day, every ninth change gets a full refresh" {
+  with_server(() => {
+    var device = showing(10), ghosts = List<u8>()
+    for price in 11..=20 {
+      set_price(1, price)
+      expect download(edit device) == "show patch"
+      ghosts.push(device.ghosts)
+    }
+
+    expect ghosts == [1, 2, 3, 4, 5, 6, 7, 8, 0, 1]
+  })
+}
+
+test "a ghosted label is cleaned once, in the quiet hours" {
+  with_server(() => {
+    var device = showing(10)
+    device.ghosts = 3
+    for hour in [1, 5] {
+      skip_to_hour(hour)
+      expect wake(edit device) == ["sleep 60"]
+    }
+
+    skip_to_hour(2)
+    expect wake(edit device) == ["clean"]
+    expect wake(edit device) == ["sleep 60"]
   })
 }

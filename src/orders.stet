@@ -1,4 +1,5 @@
 // Decides what to tell a label that has woken.
+import ./ghosting { Conditions, Refresh }
 import ./picture { Fingerprint }
 import ./report { Report, window }
 import ./transfer { Form, Transfer }
@@ -12,7 +13,8 @@ pub data Piece { index: Size, bytes: List<u8> }
 
 pub type Order =
   | receive(transfer: Fingerprint, pieces: List<Piece>)
-  | show(transfer: Fingerprint, form: Form, picture: Fingerprint)
+  | show(transfer: Fingerprint, form: Form, picture: Fingerprint, refresh: Refresh)
+  | clean
   | sleep(seconds: SleepSeconds)
 
 // The next picture that a label has to show. `starts_in` is none once its price has started.
@@ -24,10 +26,10 @@ spec fn is_safe_to_show(report: Report, update: Update) -> Bool {
   is_whole and is_unmixed and update.starts_in is none and report.millivolts >= 2400
 }
 
-pub fn choose(report: Report, next: Update?) -> Order {
+pub fn choose(report: Report, next: Update?, screen: Conditions) -> Order {
   // **A safe time.** A label is told to show a picture as soon as that's safe, and never before.
   claim (result is :show(..)) == (next is some(update) and is_safe_to_show(report, update))
-  claim if result is :show(transfer, form, picture) and next is some(update) {
+  claim if result is :show(transfer, form, picture, _) and next is some(update) {
     transfer == update.transfer.id and form == update.transfer.form and picture == update.picture
   }
 
@@ -44,16 +46,29 @@ pub fn choose(report: Report, next: Update?) -> Order {
       and are_worth_sending(pieces, report, update.transfer)
   }
 
+  // **Ghosting.** There are never more than eight quick refreshes in a row. A label only flashes
+  // without a new picture in the quiet hours, when it shows a known one and has the battery for it.
+  claim if result is :show(_, _, _, :quick) { screen.ghosts < 8 and screen.is_confirmed }
+  spec may_clean = screen.is_quiet_hour and screen.is_confirmed and report.millivolts >= 2400
+  claim if result is :clean { may_clean }
+  claim if next is none { (result is :clean) == (may_clean and screen.ghosts >= 3) }
+
   if report.is_battery_low() { return :sleep(usual_sleep) }
-  Update { picture, transfer, starts_in } = next else return :sleep(usual_sleep)
+  Update { picture, transfer, starts_in } = next else return rest(forever, screen)
 
   if report.transfer != transfer.id or report.first_missing < transfer.piece_count() {
     :receive(transfer.id, missing_pieces(report, transfer))
   } else if starts_in is some(delay) {
-    :sleep(delay.micros().ceil_div(1_000_000).clamp(1, usual_sleep))
+    rest(delay, screen)
   } else {
-    :show(transfer.id, transfer.form, picture)
+    :show(transfer.id, transfer.form, picture, screen.refresh())
   }
+}
+
+// Chooses what a label does while it has nothing to receive or to show.
+fn rest(time_to_spare: Duration, screen: Conditions) -> Order {
+  seconds = time_to_spare.micros().ceil_div(1_000_000).clamp(1, usual_sleep)
+  if seconds == usual_sleep and screen.should_clean() { :clean } else { :sleep(seconds) }
 }
 
 spec fn are_worth_sending(pieces: [Piece], report: Report, transfer: Transfer) -> Bool {

@@ -16,11 +16,20 @@ fn holding(first_missing: u16, later_pieces: u16 = 0, room: report.Room = 4) -> 
     later_pieces,
     room,
     millivolts: 2400,
+    ghosts: 3,
   }
 }
 
+fn by_day(label: Report, next: Update?) -> Order {
+  choose(label, next, Conditions { ghosts: 3, is_confirmed: true, is_quiet_hour: false })
+}
+
+fn by_night(label: Report, next: Update?) -> Order {
+  choose(label, next, Conditions { ghosts: 3, is_confirmed: true, is_quiet_hour: true })
+}
+
 fn sent_to(label: Report) -> List<Int> {
-  :receive(_, pieces) = choose(label, update()) else return []
+  :receive(_, pieces) = by_day(label, update()) else return []
   pieces.map(piece => piece.index)
 }
 
@@ -41,15 +50,22 @@ test "a label with all of another transfer starts again" {
 }
 
 test "a whole picture is shown once its price has started, and the label sleeps till then" {
-  expect choose(holding(0), update(starts_in: 24h)) is :receive(..)
-  expect choose(holding(50), update(starts_in: 24h)) == :sleep(60)
-  expect choose(holding(50), update(starts_in: 7001ms)) == :sleep(8)
-  expect choose(holding(50), update(starts_in: 1us)) == :sleep(1)
-  expect choose(holding(50), update()) == :show(blank.id, :full_image, Fingerprint(2))
+  expect by_day(holding(0), update(starts_in: 24h)) is :receive(..)
+  expect by_day(holding(50), update(starts_in: 24h)) == :sleep(60)
+  expect by_day(holding(50), update(starts_in: 7001ms)) == :sleep(8)
+  expect by_day(holding(50), update(starts_in: 1us)) == :sleep(1)
+  expect by_day(holding(50), update()) == :show(blank.id, :full_image, Fingerprint(2), :quick)
 }
 
 test "a label with a weak battery is left to sleep" {
-  expect choose(Report { ..holding(each(0, 50)), millivolts: 2399 }, update()) == :sleep(60)
+  expect by_day(Report { ..holding(each(0, 50)), millivolts: 2399 }, update()) == :sleep(60)
 }
 
-expect choose(holding(50), none) == :sleep(60)
+expect by_day(holding(50), none) == :sleep(60)
+
+test "cleaning never holds up a price" {
+  expect by_night(holding(0), update()) is :receive(..)
+  expect by_night(holding(50), update()) is :show(_, _, _, :full)
+  expect by_night(holding(50), update(starts_in: 2s)) == :sleep(2)
+  expect by_night(holding(50), update(starts_in: 24h)) == :clean
+}

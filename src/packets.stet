@@ -6,7 +6,7 @@ import ./picture { Fingerprint, Panel, Side }
 import ./report { Report, Room }
 
 const tag_size = 8
-const wake_body_size = 36
+const wake_body_size = 37
 pub const wake_size = wake_body_size + tag_size
 
 // Every packet begins with one of these codes.
@@ -15,6 +15,7 @@ table Kind | code: u8 {
   piece    | 2
   show     | 3
   sleep    | 4
+  clean    | 5
 }
 
 // A WAKE packet, which may be forged. Its report can only be read with the label's key.
@@ -41,6 +42,7 @@ pub fn Wake.report(self, key: RadioKey) -> Report? {
     later_pieces: try @body.be16(31),
     room: try Room.of(try @body.get(33)),
     millivolts: try @body.be16(34),
+    ghosts: try @body.get(36),
   }
 }
 
@@ -54,9 +56,10 @@ fn bodies(order: Order) -> List<List<u8>> {
     :receive(transfer, pieces) => pieces.map(piece => {
       packet(:piece, [u64(transfer).be_bytes(), u16(piece.index).be_bytes(), piece.bytes])
     })
-    :show(transfer, form, picture) => [
-      packet(:show, [u64(transfer).be_bytes(), u64(picture).be_bytes(), [form.code]]),
+    :show(transfer, form, picture, refresh) => [
+      packet(:show, [u64(transfer).be_bytes(), u64(picture).be_bytes(), [form.code, refresh.code]]),
     ]
+    :clean => [packet(:clean, [])]
     :sleep(seconds) => [packet(:sleep, [u16(seconds).be_bytes()])]
   }
 }

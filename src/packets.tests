@@ -5,13 +5,13 @@ import ./orders { Piece }
 const key: RadioKey = bytes("000102030405060708090a0b0c0d0e0f")
 
 const wake_body =
-  "01 00000007 00000009 0128 0080 1111111111111111 2222222222222222 0005 000b 04 0bb8"
+  "01 00000007 00000009 0128 0080 1111111111111111 2222222222222222 0005 000b 04 0bb8 06"
 
 fn bytes(hex: Str) -> List<u8> {
   codec.from_hex(hex.replace(" ", "")) else panic("it isn't hex")
 }
 
-fn sample() -> List<u8> { bytes("{wake_body} c6f24a2c04f8af88") }
+fn sample() -> List<u8> { bytes("{wake_body} 8d457c70a313f41c") }
 
 fn report_in(datagram: [u8]) -> Report? { (try parse_wake(datagram)).report(key) }
 
@@ -25,6 +25,7 @@ test "a WAKE is read field by field" {
     later_pieces: 0b1011,
     room: 4,
     millivolts: 3000,
+    ghosts: 6,
   }
 }
 
@@ -42,8 +43,9 @@ test "each order is written as PROTOCOL.md says" {
   wake = parse_wake(sample()) else panic("the sample is a WAKE")
   (transfer, wanted) = (Fingerprint(0xaa), Fingerprint(0xbb))
   expect wake.replies(:receive(transfer, [Piece { index: 258, bytes: [0xfe, 0xed] }]), key)
-    == [bytes("02 00000000000000aa 0102 feed 391f25a4d6159f19")]
-  expect wake.replies(:show(transfer, :rectangles, wanted), key)
-    == [bytes("03 00000000000000aa 00000000000000bb 01 527056046cd278de")]
-  expect wake.replies(:sleep(60), key) == [bytes("04 003c dbfee93b37e87a8d")]
+    == [bytes("02 00000000000000aa 0102 feed 721e8f5f63a08e63")]
+  expect wake.replies(:show(transfer, :rectangles, wanted, :quick), key)
+    == [bytes("03 00000000000000aa 00000000000000bb 01 00 bf73397f312c972c")]
+  expect wake.replies(:clean, key) == [bytes("05 e90a45ac40282108")]
+  expect wake.replies(:sleep(60), key) == [bytes("04 003c 78157a60b56ba5bd")]
 }

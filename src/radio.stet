@@ -2,19 +2,22 @@
 import net
 import tasks
 import server/rules
+import ./ghosting { QuietHours }
 import ./packets { Wake }
 import ./state { database }
 
 data Datagram { sender: net.Peer, wake: Wake }
 
 // Runs until it's canceled, or the socket fails.
-pub fn serve(socket: net.Socket) {
+pub fn serve(socket: net.Socket, quiet_hours: QuietHours) {
   tasks.workers<Datagram>(
     limits: tasks.request_limits,
     () => next_datagram(socket),
     datagram => {
       // A reply that can't be sent is like one that's lost, which the next waking makes up for.
-      for reply in replies_to(datagram.wake) { _ = Udp.reply(socket, datagram.sender, reply) }
+      for reply in replies_to(datagram.wake, quiet_hours) {
+        _ = Udp.reply(socket, datagram.sender, reply)
+      }
     },
   )
 }
@@ -30,13 +33,17 @@ fn next_datagram(socket: net.Socket) -> tasks.Next<Datagram> {
 
 // An order is saved before it's sent, so a crash can't make the server forget what a label may
 // show.
-fn replies_to(wake: Wake) -> List<List<u8>> {
+fn replies_to(wake: Wake, quiet_hours: QuietHours) -> List<List<u8>> {
   key = database.state().key_of(wake.label) else return []
   report = wake.report(key) else return []
 
   order = database.change(rules.no_caller(), (state, tx) => {
     // Staff may have replaced the label since its key was read.
-    if state.key_of(wake.label) == key { state.answer(wake.label, report, tx.now) } else { none }
+    if state.key_of(wake.label) == key {
+      state.answer(wake.label, report, tx.now, quiet_hours)
+    } else {
+      none
+    }
   }) catch e {
     Log.line("can't save a waking of label {wake.label}: {e}")
     return []

@@ -18,6 +18,7 @@ pub data Report {
   later_pieces: u16,      // The lowest bit is set if it has the piece after that, and so on.
   room: Room,             // How many pieces it will stay awake for.
   millivolts: u16,
+  ghosts: u8,  // How many quick refreshes it has made since its last full one.
 }
 
 // Pieces of another transfer never count, whatever their numbers.

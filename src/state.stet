@@ -1,6 +1,7 @@
 // The saved data, and the changes that can be made to it.
 import server/saved_state
 import server/store
+import ./ghosting { Conditions, QuietHours }
 import ./label { Label, LabelId, RadioKey }
 import ./orders { Order, Update }
 import ./picture { Fingerprint, Panel, Picture }
@@ -80,9 +81,15 @@ pub fn State.cancel_upcoming(edit self, id: LabelId, now: Moment) {
 pub fn State.key_of(self, id: LabelId) -> RadioKey? { @labels.get(id)?.key }
 
 // Records a waking, and returns what to tell the label, or none if the report has to be ignored.
-pub fn State.answer(edit self, id: LabelId, report: Report, now: Moment) -> Order? {
+pub fn State.answer(
+  edit self,
+  id: LabelId,
+  report: Report,
+  now: Moment,
+  quiet_hours: QuietHours,
+) -> Order? {
   // A label is only told to show its current price, and the server remembers that it was.
-  claim if result is some(:show(_, _, shown)) {
+  claim if result is some(:show(_, _, shown, _)) {
     @labels.get(id) is some(saved)
       and saved.schedule.current?.picture == shown
       and saved.told?.picture == shown
@@ -91,7 +98,13 @@ pub fn State.answer(edit self, id: LabelId, report: Report, now: Moment) -> Orde
   var label = try @labels.get(id)
   if not label.hear(report, now) { return none }
 
-  order = orders.choose(report, @next_update(id, label, now))
+  screen = Conditions {
+    ghosts: report.ghosts,
+    is_confirmed: label.confirmed is not none,
+    is_quiet_hour: quiet_hours.has(now),
+  }
+
+  order = orders.choose(report, @next_update(id, label, now), screen)
   if order is :show(..) { label.note_told_to_show() }
   @save(id, label)
   order
