@@ -46,7 +46,8 @@ pub fn Label.hear(edit self, report: Report, now: Moment) -> Bool {
 
   if report.waking <= (@last_waking?.report.waking else 0) { return false }
   @schedule.advance(now)
-  @confirmed = @recognized_prices().first_where(price => price.picture == report.showing)
+  @confirmed = @recognized_prices()
+    .first_where(price => price.picture == report.showing and report.panel == @panel)
   @told = none
   @last_waking = Waking { at: now, report }
   true
@@ -55,6 +56,7 @@ pub fn Label.hear(edit self, report: Report, now: Moment) -> Bool {
 // Returns the first price whose picture the label doesn't show, and when it starts if it hasn't
 // yet.
 pub fn Label.next_price(self) -> (Price, Moment?)? {
+  if @has_wrong_panel() { return none }
   showing = @confirmed?.picture
   if @schedule.current is some(current) and current.picture != showing { return (current, none) }
   upcoming = try @schedule.upcoming.first_where(price => price.picture != showing)
@@ -62,3 +64,9 @@ pub fn Label.next_price(self) -> (Price, Moment?)? {
 }
 
 pub fn Label.note_told_to_show(edit self) { @told = @schedule.current }
+
+// Whether staff gave a size that isn't the label's own, so that its pictures would come out
+// garbled.
+pub fn Label.has_wrong_panel(self) -> Bool {
+  @last_waking is some(last) and last.report.panel != @panel
+}

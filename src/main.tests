@@ -170,6 +170,15 @@ test "a label that has lost its picture gets a full image" {
   })
 }
 
+test "a label that was added with the wrong size gets no picture" {
+  with_server(() => {
+    expect command("ADD 1 296 128 {key}") == "OK"
+    set_price(1, 10)
+    var device = Device { width: 128, height: 296 }
+    expect wake(edit device) == ["sleep 60"]
+  })
+}
+
 test "a WAKE gets no reply if it's forged, repeated, late or from an unknown label" {
   with_server(() => {
     var device = showing(10), stranger = Device { id: 2 }
