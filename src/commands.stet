@@ -1,8 +1,10 @@
 // The staff's commands. Each is a line of words, and a write is answered once it's on disk.
 import codec
+import cores
 import time
 import server/rules
 import ./label { LabelId, RadioKey }
+import ./listing
 import ./pbm
 import ./picture { Panel, Picture, Side }
 import ./rejection { Rejection }
@@ -19,6 +21,9 @@ pub fn run(line: [u8]) -> Text {
     ["SET", id, name, file, starts] =>
       set(parse_id(id), parse_name(name), parse_picture(file), parse_time(starts))
     ["CANCEL", id] => cancel(parse_id(id))
+    ["STATUS", id] => listing.status(database.state(), parse_id(id), Clock.now())
+    ["LIST"] => list(only_stale: false)
+    ["STALE"] => list(only_stale: true)
     else => fail Rejection.unknown
   }
 }
@@ -44,6 +49,15 @@ fn set(id: LabelId, name: PriceName, wanted: Picture, starts: Moment?) -> Text {
 fn cancel(id: LabelId) -> Text {
   database.change(rules.no_caller(), (state, tx) => state.cancel_upcoming(id, tx.now))
   "OK"
+}
+
+// Labels are answered while a long list is being made.
+fn list(only_stale: Bool) -> Text {
+  (state, now) = (database.state(), Clock.now())
+  cores.compute(() => {
+    entries = listing.all_labels(state, now)
+    listing.format(if only_stale { listing.only_stale(entries) } else { entries }, now)
+  }) else fail Rejection.busy
 }
 
 // ## Arguments

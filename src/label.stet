@@ -21,6 +21,8 @@ pub type Label {
   // What it was then told to show. Only its next waking says whether it did.
   pub readonly told: Price? = none,
 }
+  // Only the label's own latest word confirms a picture.
+  claim if @confirmed is some(price) { @last_waking?.report.showing == price.picture }
 
 pub Label is store.Row
 
@@ -40,9 +42,6 @@ fn Label.recognized_prices(self) -> List<Price> {
 pub fn Label.hear(edit self, report: Report, now: Moment) -> Bool {
   claim result == (report.waking > (old @last_waking?.report.waking else 0))
   claim result or identical(self, old self)
-
-  // Only the label's own word confirms a picture.
-  claim if result and @confirmed is some(price) { price.picture == report.showing }
 
   if report.waking <= (@last_waking?.report.waking else 0) { return false }
   @schedule.advance(now)
@@ -69,4 +68,17 @@ pub fn Label.note_told_to_show(edit self) { @told = @schedule.current }
 // garbled.
 pub fn Label.has_wrong_panel(self) -> Bool {
   @last_waking is some(last) and last.report.panel != @panel
+}
+
+// Whether it may be showing anything but its current price.
+pub fn Label.is_stale(self) -> Bool {
+  // **Old prices.** A label with a price is stale until it has said that it shows that picture, and
+  // also while it may be obeying an order to show another.
+  claim if not result and @schedule.current is some(price) {
+    @last_waking?.report.showing == price.picture
+      and (@told is none or @told?.picture == price.picture)
+  }
+
+  wanted = @schedule.current?.picture else return false
+  @confirmed?.picture != wanted or (@told is some(other) and other.picture != wanted)
 }

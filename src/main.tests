@@ -1,6 +1,8 @@
 // These tests run the real main on a simulated network, disk and clock.
 import codec
-import server/scenarios { checkpoint, move_clock, power_loss, start, udp_connect_to, write_bytes }
+import server/scenarios {
+  checkpoint, move_clock, power_loss, start, udp_connect_to, wait, write_bytes,
+}
 import ./drawing { Block, usual_panel }
 import ./firmware { Device }
 
@@ -45,6 +47,14 @@ fn command(line: Str, connection: Str = "staff") -> Text {
   reply = if send(connection, "AUTH {token}") == "OK" { send(connection, line) } else { "" }
   scenarios.close(connection)
   reply
+}
+
+// Returns the lines of a listing, without their times.
+fn listed(line: Str) -> List<Text> {
+  reply = command(line)
+  lines = reply.lines()
+  expect lines[0] == "OK {lines.size - 1}"
+  lines[1..].map(it => it.cut_text(" since=").0)
 }
 
 // Each price's picture is a block with that many rows.
@@ -176,6 +186,7 @@ test "a label that was added with the wrong size gets no picture" {
     set_price(1, 10)
     var device = Device { width: 128, height: 296 }
     expect wake(edit device) == ["sleep 60"]
+    expect listed("STALE") == ["1 stale wrong_size wants=10"]
   })
 }
 
@@ -217,5 +228,69 @@ test "a ghosted label is cleaned once, in the quiet hours" {
     skip_to_hour(2)
     expect wake(edit device) == ["clean"]
     expect wake(edit device) == ["sleep 60"]
+  })
+}
+
+// ## Listings
+
+test "a label is stale until it confirms the new picture" {
+  with_server(() => {
+    var device = showing(10)
+    expect listed("STALE").is_empty()
+    set_price(1, 20)
+    expect listed("STALE") == ["1 stale ok shows=10 wants=20"]
+    expect download(edit device) == "show patch"
+    expect listed("STALE") == ["1 stale ok shows=10 told=20 wants=20"]
+    expect wake(edit device) == ["sleep 60"]
+    expect listed("STALE").is_empty()
+  })
+}
+
+test "a price that's put back just after a SHOW is stale, whether or not the label heard it" {
+  with_server(() => {
+    var device = showing(10)
+    set_price(1, 11)
+    expect wake(edit device) == ["piece"]
+    show = transmit(1, device.wake())[0]
+    was_heard = each(true, false)
+    if was_heard { expect device.obey(show) == "show patch" }
+
+    set_price(1, 10)
+    expect listed("STALE") == ["1 stale ok shows=10 told=11 wants=10"]
+    expect download(edit device) == if was_heard { "show patch" } else { "sleep 60" }
+    expect device.obey(show) == "ignored" and device.screen == pixels(10)
+  })
+}
+
+test "stale labels are listed oldest first, with what holds them up" {
+  with_server(() => {
+    var weak = showing(10, id: 1)
+    _ = showing(10, id: 2)
+    expect command("ADD 3 8 8 {key}") == "OK"
+    expect command("SET 2 20 {upload(20)} {server_time() + 1m}") == "OK"
+    move_clock(10m)
+    set_price(1, 30)
+    weak.millivolts = 2300
+    expect wake(edit weak) == ["sleep 60"]
+
+    (one, two) = ("1 stale low_battery shows=10 wants=30", "2 stale silent shows=10 wants=20")
+    expect listed("STALE") == [two, one]
+    expect listed("LIST") == [one, two, "3 unpriced silent"]
+  })
+}
+
+test "an upcoming price is sent ahead, and shown when it starts unless it's canceled" {
+  with_server(() => {
+    var device = showing(10)
+    starts = server_time() + 2m
+    expect command("SET 1 60 {upload(60)} {starts}") == "OK"
+    expect download(edit device) == "sleep 60"
+    expect listed("STATUS 1") == ["1 current ok shows=10 wants=10", "next=60 starts={starts}"]
+
+    is_canceled = each(true, false)
+    if is_canceled { expect command("CANCEL 1") == "OK" }
+    wait(2m)
+    expect wake(edit device) == [if is_canceled { "sleep 60" } else { "show patch" }]
+    expect device.screen == pixels(if is_canceled { 10 } else { 60 })
   })
 }

@@ -7,3 +7,4 @@ pub type Rejection =
   | size     // The picture isn't the size of the label's screen.
   | past     // The time for a price to start has gone by.
   | full     // There's no room for another label, or for another upcoming price on this one.
+  | busy     // The server can't make the list just now.
