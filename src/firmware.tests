@@ -2,7 +2,7 @@
 import cursor
 import sha256
 
-const key: List<u8> = List.filled_by(16, i => u8(i))
+pub const key: List<u8> = List.filled_by(16, i => u8(i))
 
 pub data Device {
   id: u32 = 1,

@@ -1,7 +1,9 @@
 // These tests run the real main on a simulated network, disk and clock.
 import codec
+import tasks
 import server/scenarios {
-  checkpoint, move_clock, power_loss, start, udp_connect_to, wait, write_bytes,
+  checkpoint, move_clock, power_loss, send_sigterm, set_disk_fault, start, udp_connect_to, wait,
+  write_bytes,
 }
 import ./drawing { Block, usual_panel }
 import ./firmware { Device }
@@ -292,5 +294,82 @@ test "an upcoming price is sent ahead, and shown when it starts unless it's canc
     wait(2m)
     expect wake(edit device) == [if is_canceled { "sleep 60" } else { "show patch" }]
     expect device.screen == pixels(if is_canceled { 10 } else { 60 })
+  })
+}
+
+// ## Races and failures
+
+test "a transfer carries on from where it was after a restart" {
+  with_server(() => {
+    var device = showing(10)
+    set_price(1, 60)
+    expect wake(edit device).size == 8
+
+    since = checkpoint()
+    send_sigterm()
+    expect since.exit_codes() == [0]
+    start([])
+    expect wake(edit device).size == 3
+    expect wake(edit device) == ["show patch"] and device.screen == pixels(60)
+  })
+}
+
+test "a SHOW that can't be saved isn't sent" {
+  with_server(() => {
+    var device = showing(10)
+    set_price(1, 11)
+    expect wake(edit device) == ["piece"]
+    set_disk_fault(:full)
+    expect wake(edit device).is_empty()
+    set_disk_fault(:ok)
+    expect wake(edit device) == ["show patch"]
+  })
+}
+
+test "when two people set a price as the label wakes, it ends with the one that's listed" {
+  with_server(() => {
+    var device = showing(10)
+    set_price(1, 11)
+    expect wake(edit device) == ["piece"]
+    _ = simulate(
+      only: [],
+      () => tasks.all(
+        () => {
+          wait(100ms)  // That's how long they take to sign in.
+          wake(edit device)
+        },
+        () => tasks.map(
+          [12, 13],
+          price => command("SET 1 {price} {upload(price)}", "staff-{price}"),
+        ),
+      ),
+    )
+    expect device.screen == pixels(10) or device.screen == pixels(11)
+
+    expect download(edit device) == "show patch" and wake(edit device) == ["sleep 60"]
+    winner = [12, 13].first_where(price => device.screen == pixels(price)) else panic("neither won")
+    expect listed("LIST") == ["1 current ok shows={winner} wants={winner}"]
+  })
+}
+
+// This runs many times, with a crash, a power loss or a bad disk at each step of `simulate`.
+test "whatever fails, a label shows a whole price, and one that was accepted reaches it" {
+  with_server(() => {
+    var device = showing(10)
+    reply = simulate(() => {
+      answer = command("SET 1 11 {upload(11)}")
+      for _ in 0..3 {
+        _ = wake(edit device)
+        expect device.screen == pixels(10) or device.screen == pixels(11)
+      }
+
+      answer
+    })
+
+    must_be_kept = reply == "OK" or device.screen == pixels(11)
+    for _ in 0..3 { _ = wake(edit device) }
+    price = if must_be_kept or device.screen != pixels(10) { 11 } else { 10 }
+    expect device.screen == pixels(price)
+    expect listed("LIST") == ["1 current ok shows={price} wants={price}"]
   })
 }

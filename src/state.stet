@@ -32,6 +32,8 @@ pub State is saved_state.Stored {
 
 pub const database = saved_state.Database<State>.new()
 
+pub fn State.new() -> State { State {} }
+
 pub fn State.label(self, id: LabelId) -> Label { @labels.get(id) else fail Rejection.missing }
 
 // ## What staff do
