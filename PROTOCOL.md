@@ -29,7 +29,7 @@ A label sends one WAKE datagram, and listens briefly. The server replies with a 
 | Reply | Kind | Fields, and their bytes | What the label does |
 |-|-|-|-|
 | PIECE | 2 | transfer 8, number 2, data | Keeps it. If it's of a different transfer, the label **first drops every piece that it has**. |
-| SHOW | 3 | transfer 8, fingerprint 8, form 1, refresh 1 | Joins its pieces into a whole picture (form 0) or a patch (1), shows the result if it has that fingerprint, and drops the pieces either way. The refresh is quick (0) or full (1). |
+| SHOW | 3 | transfer 8, fingerprint 8, form 1, refresh 1 | Joins its pieces into a whole picture (form 0) or a patch (1), shows the result if the id and the fingerprint both match, and drops the pieces either way. The refresh is quick (0) or full (1). |
 | SLEEP | 4 | seconds 2 | Sleeps for that long. |
 | CLEAN | 5 | | Draws its picture again with a full refresh, and keeps its pieces. |
 

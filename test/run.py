@@ -1,0 +1,122 @@
+#!/usr/bin/env python3
+"""Runs the built server with hundreds of labels, and with the largest picture, on real sockets.
+
+The test runner sets PROGRAM and PORT.
+"""
+import base64
+import contextlib
+import os
+import pathlib
+import random
+import socket
+import subprocess
+import sys
+
+sys.dont_write_bytecode = True
+sys.path.insert(0, str(pathlib.Path(__file__).resolve().parent.parent / "demo"))
+from label import Label, PIECE, SLEEP
+
+PORT = int(os.environ["PORT"])
+TOKEN = "0123456789abcdefghij"
+rng = random.Random(1)
+
+
+@contextlib.contextmanager
+def server():
+    """Starts the server, and yields it and a signed-in connection."""
+    address = f"127.0.0.1:{PORT}"
+    process = subprocess.Popen(
+        [os.environ["PROGRAM"], "--radio", address, "--staff", address, "--data", "data"],
+        env={**os.environ, "TOKENS": f"ann:{TOKEN}"}, stdout=subprocess.PIPE)
+    try:
+        assert process.stdout.readline().startswith(b"listening")
+        staff = socket.create_connection(("127.0.0.1", PORT), timeout=30).makefile("rw")
+        assert command(staff, f"AUTH {TOKEN}") == "OK"
+        yield process, staff
+    finally:
+        process.kill()
+        process.wait()
+
+
+def command(staff, line):
+    print(line, file=staff, flush=True)
+    return staff.readline().strip()
+
+
+def stale(staff):
+    return [staff.readline() for _ in range(int(command(staff, "STALE").removeprefix("OK ")))]
+
+
+def add(staff, number, width, height, room):
+    key = rng.randbytes(16)
+    assert command(staff, f"ADD {number} {width} {height} {key.hex()}") == "OK"
+    return Label(PORT, number, width, height, key, room)
+
+
+def set_picture(staff, label, pixels):
+    file = f"P4 {label.width} {label.height}\n".encode() + pixels
+    assert command(staff, f"SET {label.number} 1.99 {base64.b64encode(file).decode()}") == "OK"
+
+
+def wake(wanted):
+    """Wakes the labels fifty at a time, and returns the kinds of all their replies."""
+    labels, kinds = list(wanted), []
+    for start in range(0, len(labels), 50):
+        for label in labels[start:start + 50]:
+            label.send_wake()
+        for label in labels[start:start + 50]:
+            before = label.screen
+            replies = label.listen(30)
+            assert replies and label.screen in (before, wanted[label])
+            kinds += [reply[0] for reply in replies]
+    return kinds
+
+
+def finish(staff, wanted):
+    """Wakes the labels until they all sleep, and returns how many pieces they were sent."""
+    pieces = 0
+    for _ in range(2000):
+        kinds = wake(wanted)
+        pieces += kinds.count(PIECE)
+        if set(kinds) == {SLEEP}:
+            assert all(label.screen == wanted[label] for label in wanted) and not stale(staff)
+            return pieces
+    raise AssertionError("the labels never slept")
+
+
+def update(staff, wanted):
+    for label, pixels in wanted.items():
+        set_picture(staff, label, pixels)
+    return finish(staff, wanted)
+
+
+def speckled(pixels, count):
+    changed = bytearray(pixels)
+    for at in rng.sample(range(len(pixels)), count):
+        changed[at] ^= 0xFF
+    return bytes(changed)
+
+
+# The server is killed while 500 labels are partway through their first pictures.
+with server() as (_, staff):
+    wanted = {add(staff, n, 296, 128, room=8): rng.randbytes(37 * 128) for n in range(500)}
+    for label, pixels in wanted.items():
+        set_picture(staff, label, pixels)
+    wake(wanted)
+
+with server() as (process, staff):
+    assert len(stale(staff)) == 500
+    finish(staff, wanted)
+
+    # Ten changed bytes, with a header each, fit in one piece.
+    assert update(staff, {label: speckled(label.screen, 10) for label in wanted}) == 500
+
+    # Scattered changes make the most rectangles.
+    largest = add(staff, 2**32 - 1, 1024, 1024, room=17)
+    update(staff, {largest: rng.randbytes(128 * 1024)})
+    for count in (1, 5_000, 60_000):
+        update(staff, {largest: speckled(largest.screen, count)})
+
+    assert command(staff, "SET 1 1.99 " + "A" * (256 << 10)) == "ERR too_long"
+    process.terminate()
+    assert process.wait(30) == 0
