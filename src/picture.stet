@@ -9,7 +9,11 @@ pub type Side = Int where 1 <= it <= max_side
 // The size of a label's screen, in pixels.
 pub data Panel { width: Side, height: Side }
 
-pub fn Panel.columns(self) -> Side { (@width + 7) / 8 }
+pub fn Panel.columns(self) -> Side {
+  claim 8 * (result - 1) < @width <= 8 * result
+
+  (@width + 7) / 8
+}
 
 pub fn Panel.byte_count(self) -> Size { @columns() * @height }
 
@@ -19,6 +23,15 @@ pub fn Picture.byte_at(self, column: Int, row: Int) -> u8 {
   require 0 <= column < @panel.columns(), 0 <= row < @panel.height
 
   @bytes[row * @panel.columns() + column]
+}
+
+// A claim about every column and row leaves out none of a picture's bytes.
+pub proof fn every_byte_has_a_place(picture: Picture, at: Size) {
+  require at < picture.bytes.size
+
+  spec columns = picture.panel.columns()
+  claim at / columns < picture.panel.height
+  claim picture.byte_at(at % columns, at / columns) == picture.bytes[at]
 }
 
 // Pictures and transfers are named by a hash of what they hold. Unlike a counter, that means the

@@ -97,6 +97,10 @@ pub fn State.answer(
       and saved.told?.picture == shown
   }
 
+  // The ghosting rules go by the label's own count, and by the time of this waking.
+  claim if result is some(:show(_, _, _, :quick)) { report.ghosts < 8 }
+  claim if result is some(:clean) { quiet_hours.has(now) }
+
   var label = try @labels.get(id)
   if not label.hear(report, now) { return none }
 
