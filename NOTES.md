@@ -13,3 +13,16 @@
 5. A price is never shown before it starts, or on a battery too weak to finish drawing it.
 6. A label that may be showing an old price is always on the list of stale labels.
 7. Ghosting never builds up past its limit, and a label flashes just to clear it only in the quiet hours.
+
+## Other rules
+- Pictures are black and white. Staff draw them, and the server doesn't check that one says the price it's listed under.
+- A transfer costs 150 µJ a piece and 2 µJ a byte. Rectangles also cost 0.1 µJ for each byte of the picture, which the label has to copy. A tie goes to the full image.
+- A label whose picture the server doesn't know gets a full image and a full refresh.
+- A label under 2.4 V gets no pieces or cleaning either, and one of the wrong size gets no picture.
+- An idle label sleeps for 60 seconds, so a new price may take that long to begin arriving.
+- By day, a change gets a full refresh after eight quick ones. In the quiet hours it gets one after two, and a label with three or more is cleaned unless a price starts within the minute. If the quiet hours start and end at the same hour, there are none.
+- Only a label's next different picture is sent ahead of time. If several prices start while it's away, it skips to the latest.
+- Setting a price now leaves the upcoming ones in place. An upcoming price replaces one with the same start, and a start that has passed is refused.
+- A removed label keeps its picture, and gets no replies. Adding it again forgets its count of wakings, which is how to recover one that has lost its own count. Until it next wakes, a recording of an old WAKE would then be believed.
+- While the server can't save, labels get no replies and keep their pictures.
+- There's room for 50,000 labels, with 16 upcoming prices each. A price's name may take 64 bytes.
