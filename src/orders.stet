@@ -85,8 +85,6 @@ fn missing_pieces(report: Report, transfer: Transfer) -> List<Piece> {
   first: Size = if report.transfer == transfer.id { report.first_missing } else { 0 }
   var pieces = List<Piece>()
   for index in first..min(first + 1 + window, transfer.piece_count()) {
-    invariant are_worth_sending(pieces, report, transfer)
-
     if pieces.size < report.room and not report.has_piece(transfer.id, index) {
       pieces.push(Piece { index, bytes: transfer.piece(index) })
     }

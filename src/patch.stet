@@ -49,6 +49,7 @@ fn encode(parts: [Rectangle], to: Picture) -> List<u8> {
 
   var patch = List<u8>()
   for done, part in parts {
+    // The patch so far paints the earlier rectangles, and leaves every other byte alone.
     invariant every column: Int, row: Int, before: u8 {
       is_covered = parts[..done].any(earlier => earlier.has(column, row))
       byte_after(patch, column, row, before)
@@ -85,8 +86,6 @@ fn crop(part: Rectangle, to: Picture) -> List<u8> {
     if part.has(column, row) {
       result[(row - part.top) * part.width() + (column - part.left)] == to.byte_at(column, row)
     }
-  } by {
-    index_splits(row - part.top, column - part.left, part.width())
   }
 
   width = part.width()

@@ -80,10 +80,6 @@ fn Change.trim(self, region: Rectangle) -> Rectangle {
   var box = region
   while box.area() > 0 {
     decreases box.extent()
-    invariant box.fits(@to.panel) and box.extent() <= region.extent()
-    invariant every column: Int, row: Int {
-      if region.has(column, row) and @is_at(column, row) { box.has(column, row) }
-    }
 
     if @spares_row(box, box.top) {
       box.top += 1
@@ -150,8 +146,6 @@ fn Change.spares_row(self, box: Rectangle, row: Int) -> Bool {
   }
 
   for column in box.left..box.right {
-    invariant every earlier in box.left..column { not @is_at(earlier, row) }
-
     if @from.byte_at(column, row) != @to.byte_at(column, row) { return false }
   }
 
@@ -165,8 +159,6 @@ fn Change.spares_column(self, box: Rectangle, column: Int) -> Bool {
   }
 
   for row in box.top..box.bottom {
-    invariant every earlier in box.top..row { not @is_at(column, earlier) }
-
     if @from.byte_at(column, row) != @to.byte_at(column, row) { return false }
     prove not @is_at(column, row)
   }

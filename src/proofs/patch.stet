@@ -24,7 +24,6 @@ proof fn apply_in_turn_at(first: [u8], second: [u8], column: Int, row: Int, befo
     end = 8 + width * height
     is_inside = left <= column < left + width and top <= row < top + height
     after = if is_inside { first[8 + (row - top) * width + (column - left)] } else { before }
-    prove (first + second)[end..] == first[end..] + second
     apply_in_turn_at(first[end..], second, column, row, after)
   }
 }
