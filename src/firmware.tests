@@ -58,7 +58,10 @@ pub fn Device.obey(edit self, reply: [u8]) -> Text {
   if reply[body.size..] != tag(concat([body, @wake_tag])) { return "ignored" }
 
   var input = cursor.new(body)
-  match input.u8() {
+  kind = input.u8()
+  if kind != 2 { @wake_tag = [] }  // Anything but a piece ends the waking.
+
+  match kind {
     2 => {
       transfer = input.be64()
       if transfer != @transfer { @pieces = Map() }

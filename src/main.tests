@@ -192,6 +192,17 @@ test "a label that was added with the wrong size gets no picture" {
   })
 }
 
+test "a SHOW that arrives twice is obeyed once" {
+  with_server(() => {
+    var device = showing(10)
+    set_price(1, 11)
+    expect wake(edit device) == ["piece"]
+    show = transmit(1, device.wake())[0]
+    expect device.obey(show) == "show patch"
+    expect device.obey(show) == "ignored" and device.screen == pixels(11)
+  })
+}
+
 test "a WAKE gets no reply if it's forged, repeated, late or from an unknown label" {
   with_server(() => {
     var device = showing(10), stranger = Device { id: 2 }
