@@ -22,6 +22,7 @@
 - An idle label sleeps for 60 seconds, so a new price may take that long to begin arriving.
 - By day, a change gets a full refresh after eight quick ones. In the quiet hours it gets one after two, and a label with three or more is cleaned unless a price starts within the minute. If the quiet hours start and end at the same hour, there are none.
 - Only a label's next different picture is sent ahead of time. If several prices start while it's away, it skips to the latest.
+- A SHOW that's already on its way can't be called back. If the price changes just then, the label shows the earlier one whole, and is stale until it catches up.
 - Setting a price now leaves the upcoming ones in place. An upcoming price replaces one with the same start, and a start that has passed is refused.
 - A removed label keeps its picture, and gets no replies. Adding it again forgets its count of wakings, which is how to recover one that has lost its own count. Until it next wakes, a recording of an old WAKE would then be believed.
 - While the server can't save, labels get no replies and keep their pictures.

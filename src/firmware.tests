@@ -26,6 +26,12 @@ fn Device.first_missing(self) -> Int {
   index
 }
 
+// A reset loses the pieces, and ends the waking.
+pub fn Device.reset(edit self) {
+  @pieces = Map()
+  @wake_tag = []
+}
+
 // Returns the WAKE to send.
 pub fn Device.wake(edit self) -> List<u8> {
   @waking += 1

@@ -203,6 +203,17 @@ test "a SHOW that arrives twice is obeyed once" {
   })
 }
 
+test "a label that's reset just before its SHOW arrives gets the pieces again" {
+  with_server(() => {
+    var device = showing(10)
+    set_price(1, 11)
+    expect wake(edit device) == ["piece"]
+    show = transmit(1, device.wake())[0]
+    device.reset()
+    expect device.obey(show) == "ignored" and wake(edit device) == ["piece"]
+  })
+}
+
 test "a WAKE gets no reply if it's forged, repeated, late or from an unknown label" {
   with_server(() => {
     var device = showing(10), stranger = Device { id: 2 }
@@ -272,6 +283,20 @@ test "a price that's put back just after a SHOW is stale, whether or not the lab
     expect listed("STALE") == ["1 stale ok shows=10 told=11 wants=10"]
     expect download(edit device) == if was_heard { "show patch" } else { "sleep 60" }
     expect device.obey(show) == "ignored" and device.screen == pixels(10)
+  })
+}
+
+test "a SHOW that's on its way when the price changes is obeyed, and the label stays stale" {
+  with_server(() => {
+    var device = showing(10)
+    set_price(1, 11)
+    expect wake(edit device) == ["piece"]
+    show = transmit(1, device.wake())[0]
+    set_price(1, 12)
+    expect device.obey(show) == "show patch" and device.screen == pixels(11)
+    expect wake(edit device) == ["piece"]
+    expect listed("STALE") == ["1 stale ok shows=11 wants=12"]
+    expect wake(edit device) == ["show patch"] and device.screen == pixels(12)
   })
 }
 

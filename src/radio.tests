@@ -21,6 +21,7 @@ type Shop {
   now: Moment = Moment.epoch(),
   // The model is just what staff have asked for, as a start and a price, in the order they asked.
   requests: List<(Moment, Int)> = [],
+  wanted_when_answered: List<u8>? = none,
   old_wakes: List<List<u8>> = [],
   old_replies: List<List<u8>> = [],
 }
@@ -40,13 +41,14 @@ fn Shop.deliver_wake(edit self, datagram: [u8]) -> List<List<u8>> {
   report = wake.report(firmware.key) else panic("its tag is right")
   quiet_hours = QuietHours { from: 2, until: 5, zone: zone.Zone.new_utc() }
   replies = wake.replies(@server.answer(1, report, @now, quiet_hours) else return [], firmware.key)
+  @wanted_when_answered = @wanted()
   @old_replies.extend(replies)
   replies
 }
 
 fn Shop.deliver_reply(edit self, reply: [u8]) {
   if @device.obey(reply).starts_with("show") {
-    expect @device.screen == @wanted() and @device.ghosts <= 8
+    expect @device.screen == @wanted_when_answered and @device.ghosts <= 8
   }
 }
 
@@ -72,7 +74,7 @@ fn Shop.take_random_step(edit self, edit rng: random.Rng) {
       @requests.retain(it => it.0 <= now)
     }
     4 | 5 => @now += 1h
-    6 => @device.pieces = Map()
+    6 => @device.reset()
     7 | 8 => if rng.choice(@old_wakes.last_items(3)) is some(late) { _ = @deliver_wake(late) }
     9 | 10 => if rng.choice(@old_replies.last_items(6)) is some(late) { @deliver_reply(late) }
     else => @wake(edit rng, percent_lost: 25)
