@@ -13,10 +13,26 @@ pub data Price { name: PriceName, picture: Fingerprint, starts: Moment }
 
 // A price is moved to `current` when it starts, so setting the clock back can't revive an old one.
 pub type Schedule { pub readonly current: Price? = none, pub readonly upcoming: List<Price> = [] }
+  claim @upcoming.size <= 16
+
+  // The upcoming prices are in the order that they start, and no two start together.
+  // allow(slow-guard): there are at most 16.
+  claim every later in 0..@upcoming.size, earlier in 0..later {
+    @upcoming[earlier].starts < @upcoming[later].starts
+  }
 
 pub Schedule is store.Row
 
 pub fn Schedule.new() -> Schedule { Schedule {} }
+
+// The price that's in force at `now`, even if the schedule hasn't been brought up to date.
+pub spec fn Schedule.price_at(self, now: Moment) -> Price? {
+  @upcoming.last_where(price => price.starts <= now) else @current
+}
+
+pub spec fn Schedule.prices_after(self, now: Moment) -> [Price] {
+  @upcoming.filter(price => price.starts > now)
+}
 
 // Brings the schedule up to date.
 pub fn Schedule.advance(edit self, now: Moment) {
@@ -30,7 +46,7 @@ pub fn Schedule.advance(edit self, now: Moment) {
       and (old @upcoming).all(price => price.starts <= latest.starts or price.starts > now)
   }
 
-  claim @upcoming == (old @upcoming).filter(price => price.starts > now)
+  claim @current == (old self).price_at(now) and @upcoming == (old self).prices_after(now)
 
   started = @upcoming.filter(price => price.starts <= now)
   if started.max_by(price => price.starts) is some(latest) { @current = latest }
@@ -38,12 +54,31 @@ pub fn Schedule.advance(edit self, now: Moment) {
 }
 
 pub fn Schedule.set_now(edit self, name: PriceName, picture: Fingerprint, now: Moment) {
+  claim @current == Price { name, picture, starts: now }
+  claim @upcoming == (old self).prices_after(now)
+
   @advance(now)
   @current = Price { name, picture, starts: now }
 }
 
+// Whether a price that starts then would be one too many.
+pub spec fn Schedule.is_full_for(self, starts: Moment, now: Moment) -> Bool {
+  @prices_after(now).filter(other => other.starts != starts).size >= 16
+}
+
+// Whether this is `before` with one more upcoming price, in place of any with the same start.
+pub spec fn Schedule.adds_to(self, before: Schedule, added: Price, now: Moment) -> Bool {
+  @current == before.price_at(now) and every price: Price {
+    @upcoming.has(price)
+      == (price == added or (before.prices_after(now).has(price) and price.starts != added.starts))
+  }
+}
+
 // It replaces any price that starts at the same time.
 pub fn Schedule.set_later(edit self, price: Price, now: Moment) {
+  claim fails == (price.starts <= now or (old self).is_full_for(price.starts, now))
+  claim if succeeds { @adds_to(old self, price, now) }
+
   if price.starts <= now { fail Rejection.past }
   @advance(now)
   @upcoming.retain(other => other.starts != price.starts)
@@ -53,6 +88,8 @@ pub fn Schedule.set_later(edit self, price: Price, now: Moment) {
 }
 
 pub fn Schedule.cancel_upcoming(edit self, now: Moment) {
+  claim @current == (old self).price_at(now) and @upcoming.is_empty()
+
   @advance(now)
   @upcoming.clear()
 }
