@@ -28,8 +28,21 @@ pub Label is store.Row
 
 pub fn Label.new(panel: Panel, key: RadioKey) -> Label { Label { panel, key } }
 
+pub spec fn Label.differs_only_in_schedule(self, before: Label) -> Bool {
+  self == Label { ..before, schedule: @schedule }
+}
+
+pub spec fn Label.needs(self, name: Fingerprint) -> Bool {
+  @schedule.current?.picture == name
+    or @told?.picture == name
+    or @confirmed?.picture == name
+    or @schedule.upcoming.any(price => price.picture == name)
+}
+
 // The pictures that have to be kept for this label.
 pub fn Label.pictures(self) -> List<Fingerprint> {
+  claim every name: Fingerprint { result.has(name) == @needs(name) }
+
   (@recognized_prices() + @schedule.upcoming).map(price => price.picture)
 }
 

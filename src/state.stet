@@ -36,15 +36,30 @@ pub fn State.new() -> State { State {} }
 
 pub fn State.label(self, id: LabelId) -> Label { @labels.get(id) else fail Rejection.missing }
 
+// Whether every label but this one has the row and the pictures that it had.
+spec fn State.differs_only_for(self, before: State, id: LabelId) -> Bool {
+  @labels.differs_only_at(before.labels, id) and every other: LabelId, name: Fingerprint {
+    other == id or @pictures.row((other, name)) == before.pictures.row((other, name))
+  }
+}
+
 // ## What staff do
 
 pub fn State.add_label(edit self, id: LabelId, panel: Panel, key: RadioKey) {
+  claim fails == ((old @labels).has(id) or (old @labels).size() >= 50_000)
+  claim if fails { identical(self, old self) } else { @labels.row(id) == Label(panel, key) }
+  claim @differs_only_for(old self, id)
+
   if @labels.has(id) { fail Rejection.exists }
   if @labels.size() >= max_labels { fail Rejection.full }
   @labels.insert(id, Label(panel, key))
 }
 
 pub fn State.remove_label(edit self, id: LabelId) {
+  claim fails == not (old @labels).has(id)
+  claim not @labels.has(id)
+  claim @differs_only_for(old self, id)
+
   for unneeded in @label(id).pictures() { @pictures.remove((id, unneeded)) }
   @labels.remove(id)
 }
@@ -58,6 +73,28 @@ pub fn State.set_price(
   starts: Moment?,
   now: Moment,
 ) {
+  claim succeeds
+    == ((old @labels).row(id) is some(before)
+      and wanted.panel == before.panel
+      and if starts is some(later) { later > now and not before.schedule.is_full_for(later, now) })
+
+  claim if fails { identical(self, old self) }
+  claim @differs_only_for(old self, id)
+
+  // The label gets this price and this picture, and keeps its other prices.
+  spec added = Price { name, picture: wanted.fingerprint(), starts: starts else now }
+  claim if succeeds and (old @labels).row(id) is some(before) {
+    @labels.row(id) is some(after)
+      and after.differs_only_in_schedule(before)
+      and @pictures.row((id, added.picture)) == wanted
+      and if starts is none {
+        after.schedule.current == added
+          and after.schedule.upcoming == before.schedule.prices_after(now)
+      } else {
+        after.schedule.adds_to(before.schedule, added, now)
+      }
+  }
+
   var label = @label(id)
   if wanted.panel != label.panel { fail Rejection.size }
 
@@ -73,6 +110,16 @@ pub fn State.set_price(
 }
 
 pub fn State.cancel_upcoming(edit self, id: LabelId, now: Moment) {
+  claim fails == not (old @labels).has(id)
+  claim if fails { identical(self, old self) }
+  claim @differs_only_for(old self, id)
+  claim if (old @labels).row(id) is some(before) {
+    @labels.row(id) is some(after)
+      and after.differs_only_in_schedule(before)
+      and after.schedule.current == before.schedule.price_at(now)
+      and after.schedule.upcoming.is_empty()
+  }
+
   var label = @label(id)
   label.schedule.cancel_upcoming(now)
   @save(id, label)
@@ -136,6 +183,12 @@ fn State.picture_of(self, id: LabelId, price: Price) -> Picture {
 
 // Saves a label, and drops the pictures that it no longer needs.
 fn State.save(edit self, id: LabelId, take label: Label) {
+  claim @labels.row(id) == old label and @differs_only_for(old self, id)
+  claim every name: Fingerprint {
+    @pictures.row((id, name))
+      == if (old label).needs(name) { (old @pictures).row((id, name)) } else { none }
+  }
+
   needed = label.pictures()
   for key in @pictures.all().under(id).keys() {
     if not needed.has(key.1) { @pictures.remove(key) }

@@ -24,3 +24,13 @@ test "a picture is kept only while a label needs it" {
   state.remove_label(1)
   expect state.saved_pixels() == [10]
 }
+
+test "there's room for 50,000 labels, and for another once one is removed" {
+  var state = State {}
+  key: RadioKey = List.filled(16, u8(0))
+  for id in 0..50_000 { state.add_label(u32(id), panel, key) }
+  expect state.add_label(50_000, panel, key) fails :full
+  expect state.add_label(7, panel, key) fails :exists
+  state.remove_label(7)
+  expect state.add_label(50_000, panel, key) succeeds
+}
