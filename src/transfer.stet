@@ -30,24 +30,39 @@ fn battery_cost(form: Form, size: Size, panel: Panel) -> Int {
     + copied * cost_per_byte_copied
 }
 
+// The costs in NOTES.md, in tenths of a microjoule. These share nothing with `battery_cost`, so
+// that a slip there breaks the proof.
+spec fn image_cost(size: Int) -> Int { 1500 * ((size + 95) / 96) + 20 * size }
+
+spec fn patch_cost(size: Int, picture_size: Int) -> Int { image_cost(size) + picture_size }
+
+// Whether the transfer gives exactly the wanted picture to a label that shows `confirmed`.
+pub spec fn Transfer.delivers(self, confirmed: Picture?, wanted: Picture) -> Bool {
+  match @form {
+    :full_image => @body == wanted.bytes
+    :rectangles => confirmed is some(from) and patch.reproduces(@body, from, wanted)
+  }
+}
+
+// A tie goes to the full image.
+pub spec fn Transfer.is_cheapest(self, confirmed: Picture?, wanted: Picture) -> Bool {
+  from = confirmed else return @form is :full_image
+  full_size = wanted.bytes.size
+  match @form {
+    :rectangles => patch_cost(@body.size, full_size) < image_cost(full_size)
+    :full_image => image_cost(full_size) <= patch_cost(patch.between(from, wanted).size, full_size)
+  }
+}
+
 // `confirmed` is none if the server doesn't know what the label shows.
 pub fn cheapest(confirmed: Picture?, wanted: Picture) -> Transfer {
   require if confirmed is some(from) { from.panel == wanted.panel }
 
-  // Either form gives the label exactly the wanted picture.
-  claim match result.form {
-    :full_image => result.body == wanted.bytes
-    :rectangles => confirmed is some(from) and patch.reproduces(result.body, from, wanted)
-  }
-
+  claim result.delivers(confirmed, wanted)
   claim result.id == picture.fingerprint_of(result.body)
 
   // **Cost.** A partial update is never chosen when a full one costs less, nor the other way round.
-  spec cost = battery_cost(result.form, result.body.size, wanted.panel)
-  claim cost <= battery_cost(:full_image, wanted.bytes.size, wanted.panel)
-  claim if confirmed is some(from) {
-    cost <= battery_cost(:rectangles, patch.between(from, wanted).size, wanted.panel)
-  }
+  claim result.is_cheapest(confirmed, wanted)
 
   // Whatever the costs are, a partial update never keeps the radio on for longer than a full one.
   claim if result.form is :rectangles { result.body.size < wanted.bytes.size }
