@@ -53,6 +53,15 @@ pub fn choose(report: Report, next: Update?, screen: Conditions) -> Order {
   claim if result is :clean { may_clean }
   claim if next is none { (result is :clean) == (may_clean and screen.ghosts >= 3) }
 
+  // Neither cleaning nor sleeping holds up a price that the label has every piece of.
+  claim if next?.starts_in is some(delay) and report.millivolts >= 2400 {
+    match result {
+      :clean => delay >= 60s
+      :sleep(seconds) => seconds == 1 or 1s * (seconds - 1) < delay
+      else => true
+    }
+  }
+
   if report.is_battery_low() { return :sleep(usual_sleep) }
   Update { picture, transfer, starts_in } = next else return rest(forever, screen)
 
@@ -67,16 +76,34 @@ pub fn choose(report: Report, next: Update?, screen: Conditions) -> Order {
 
 // Chooses what a label does while it has nothing to receive or to show.
 fn rest(time_to_spare: Duration, screen: Conditions) -> Order {
-  seconds = time_to_spare.micros().ceil_div(1_000_000).clamp(1, usual_sleep)
-  if seconds == usual_sleep and screen.should_clean() { :clean } else { :sleep(seconds) }
+  if time_to_spare >= 1s * usual_sleep and screen.should_clean() { return :clean }
+  :sleep(time_to_spare.micros().ceil_div(1_000_000).clamp(1, usual_sleep))
 }
 
-spec fn are_worth_sending(pieces: [Piece], report: Report, transfer: Transfer) -> Bool {
-  pieces.size <= report.room and every piece in pieces {
-    piece.index < transfer.piece_count()
-      and piece.bytes == transfer.piece(piece.index)
-      and not report.has_piece(transfer.id, piece.index)
+// Whether these are true pieces that the label lacks and can keep track of, each sent once. They
+// begin with the first that it lacks, and none is held back while it has room.
+pub spec fn are_worth_sending(pieces: [Piece], report: Report, transfer: Transfer) -> Bool {
+  first = if report.transfer == transfer.id { Int(report.first_missing) } else { 0 }
+  are_true = every piece in pieces {
+    piece.index <= first + 16
+      and 96 * piece.index < transfer.body.size
+      and piece.bytes
+        == transfer.body[96 * piece.index..min(96 * piece.index + 96, transfer.body.size)]
+      and not report.holds(transfer.id, piece.index)
   }
+
+  are_in_order = every at in 1..pieces.size { pieces[at - 1].index < pieces[at].index }
+  begin_at_first = if 96 * first < transfer.body.size { pieces.first()?.index == first }
+  are_all = every index in first..=first + 16 {
+    96 * index >= transfer.body.size
+      or report.holds(transfer.id, index)
+      or pieces.any(piece => piece.index == index)
+  }
+
+  are_true
+    and are_in_order
+    and begin_at_first
+    and (pieces.size == report.room or (pieces.size < report.room and are_all))
 }
 
 fn missing_pieces(report: Report, transfer: Transfer) -> List<Piece> {

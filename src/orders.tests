@@ -67,5 +67,6 @@ test "cleaning never holds up a price" {
   expect by_night(holding(0), update()) is :receive(..)
   expect by_night(holding(50), update()) is :show(_, _, _, :full)
   expect by_night(holding(50), update(starts_in: 2s)) == :sleep(2)
-  expect by_night(holding(50), update(starts_in: 24h)) == :clean
+  expect by_night(holding(50), update(starts_in: 59_001ms)) == :sleep(60)
+  expect by_night(holding(50), update(starts_in: each(60s, 24h))) == :clean
 }

@@ -21,9 +21,16 @@ pub data Report {
   ghosts: u8,  // How many quick refreshes it has made since its last full one.
 }
 
+// Whether the label says that it has a piece. This is written from PROTOCOL.md.
+pub spec fn Report.holds(self, transfer: Fingerprint, index: Int) -> Bool {
+  if @transfer != transfer { return false }
+  if index <= @first_missing { return index < @first_missing }
+  index - @first_missing <= 16 and Int(@later_pieces) / (1 << (index - @first_missing - 1)) % 2 == 1
+}
+
 // Pieces of another transfer never count, whatever their numbers.
 pub fn Report.has_piece(self, transfer: Fingerprint, index: Size) -> Bool {
-  claim if result { @transfer == transfer and index != @first_missing }
+  claim result == @holds(transfer, index)
 
   bit = index - @first_missing - 1
   @transfer == transfer
