@@ -27,8 +27,27 @@ pub State is saved_state.Stored {
     })
 
     tx.guard_rule("every picture that a label needs is saved", has_pictures)
+    if not tx.skips_proof {
+      proved require if before.is_valid() { after.is_valid() }
+    }
   }
 }
+
+// The saved pictures are just those that the labels need. Each is the size of its label's screen,
+// and is under its own fingerprint.
+spec fn State.is_valid(self) -> Bool {
+  every id: LabelId, name: Fingerprint {
+    match @pictures.row((id, name)) {
+      some(saved) => @labels.row(id) is some(owner)
+        and owner.needs(name)
+        and saved.panel == owner.panel
+        and saved.fingerprint() == name
+      none => not (@labels.row(id) is some(owner) and owner.needs(name))
+    }
+  }
+}
+
+pub proof fn new_state_is_valid() { claim State {}.is_valid() }
 
 pub const database = saved_state.Database<State>.new()
 
