@@ -51,10 +51,37 @@ fn Label.recognized_prices(self) -> List<Price> {
   [@schedule.current, @told, @confirmed].filter_map(price => price)
 }
 
+pub spec fn Label.is_news(self, report: Report) -> Bool {
+  report.waking > (@last_waking?.report.waking else 0)
+}
+
+// Whether the server can tell what's on the screen. That's the current price's picture, the one
+// that the label last confirmed, or the one that it was then told to show.
+pub spec fn Label.recognizes(self, report: Report, now: Moment) -> Bool {
+  report.panel == @panel
+    and (@schedule.price_at(now)?.picture == report.showing
+      or @confirmed?.picture == report.showing
+      or @told?.picture == report.showing)
+}
+
+// Whether this is `before`, with that waking recorded and its prices brought up to date.
+pub spec fn Label.has_heard(self, before: Label, report: Report, now: Moment) -> Bool {
+  @panel == before.panel
+    and @key == before.key
+    and @last_waking == Waking { at: now, report }
+    and (@confirmed is not none) == before.recognizes(report, now)
+    and @schedule.current == before.schedule.price_at(now)
+    and @schedule.upcoming == before.schedule.prices_after(now)
+}
+
 // Records a waking. Returns false for a late or repeated report, which may no longer be true.
 pub fn Label.hear(edit self, report: Report, now: Moment) -> Bool {
-  claim result == (report.waking > (old @last_waking?.report.waking else 0))
-  claim result or identical(self, old self)
+  claim result == (old self).is_news(report)
+  claim if result {
+    @has_heard(old self, report, now) and @told is none
+  } else {
+    identical(self, old self)
+  }
 
   if report.waking <= (@last_waking?.report.waking else 0) { return false }
   @schedule.advance(now)
@@ -65,9 +92,34 @@ pub fn Label.hear(edit self, report: Report, now: Moment) -> Bool {
   true
 }
 
+// The price that a label needs next, if it wakes with this report.
+pub spec fn Label.price_to_send(self, report: Report, now: Moment) -> Price? {
+  if report.panel != @panel { return none }
+  if @schedule.price_at(now) is some(current) and current.picture != report.showing {
+    return current
+  }
+
+  is_known = @recognizes(report, now)
+  @schedule.prices_after(now).first_where(price => price.picture != report.showing or not is_known)
+}
+
 // Returns the first price whose picture the label doesn't show, and when it starts if it hasn't
 // yet.
 pub fn Label.next_price(self) -> (Price, Moment?)? {
+  spec fits = @last_waking is none or @last_waking?.report.panel == @panel
+  spec shown = @confirmed?.picture
+  spec is_behind = @schedule.current is some(current) and current.picture != shown
+  claim match result {
+    none => not fits or (not is_behind and @schedule.upcoming.all(it => it.picture == shown))
+    some((price, none)) => fits and is_behind and price == @schedule.current
+    some((price, some(starts))) => fits
+      and not is_behind
+      and starts == price.starts
+      and price.picture != shown
+      and @schedule.upcoming.has(price)
+      and @schedule.upcoming.all(it => it.picture == shown or it.starts >= starts)
+  }
+
   if @has_wrong_panel() { return none }
   showing = @confirmed?.picture
   if @schedule.current is some(current) and current.picture != showing { return (current, none) }

@@ -26,6 +26,19 @@ spec fn is_safe_to_show(report: Report, update: Update) -> Bool {
   is_whole and is_unmixed and update.starts_in is none and report.millivolts >= 2400
 }
 
+// Whether the order takes a label on toward the end of this transfer. It's sent pieces until it has
+// them all, and is then told to show them if their price has started.
+pub spec fn Order.carries(self, transfer: Transfer, report: Report, has_started: Bool) -> Bool {
+  is_whole = report.transfer == transfer.id and 96 * Int(report.first_missing) >= transfer.body.size
+  match self {
+    :receive(id, pieces) =>
+      not is_whole and id == transfer.id and are_worth_sending(pieces, report, transfer)
+    :show(id, form, _, _) =>
+      is_whole and has_started and id == transfer.id and form == transfer.form
+    :clean | :sleep(_) => is_whole and not has_started
+  }
+}
+
 pub fn choose(report: Report, next: Update?, screen: Conditions) -> Order {
   // **A safe time.** A label is told to show a picture as soon as that's safe, and never before.
   claim (result is :show(..)) == (next is some(update) and is_safe_to_show(report, update))
@@ -35,15 +48,9 @@ pub fn choose(report: Report, next: Update?, screen: Conditions) -> Order {
 
   // Pieces are sent whenever some are missing, and each is a true piece of the transfer it names.
   claim if next is some(update) and report.millivolts >= 2400 {
-    (result is :receive(..))
-      == (report.transfer != update.transfer.id
-        or report.first_missing < update.transfer.piece_count())
-  }
-
-  claim if result is :receive(transfer, pieces) {
-    next is some(update)
-      and transfer == update.transfer.id
-      and are_worth_sending(pieces, report, update.transfer)
+    result.carries(update.transfer, report, has_started: update.starts_in is none)
+  } else {
+    result is :clean | :sleep(_)
   }
 
   // **Ghosting.** There are never more than eight quick refreshes in a row. A label only flashes
@@ -82,7 +89,7 @@ fn rest(time_to_spare: Duration, screen: Conditions) -> Order {
 
 // Whether these are true pieces that the label lacks and can keep track of, each sent once. They
 // begin with the first that it lacks, and none is held back while it has room.
-pub spec fn are_worth_sending(pieces: [Piece], report: Report, transfer: Transfer) -> Bool {
+spec fn are_worth_sending(pieces: [Piece], report: Report, transfer: Transfer) -> Bool {
   first = if report.transfer == transfer.id { Int(report.first_missing) } else { 0 }
   are_true = every piece in pieces {
     piece.index <= first + 16

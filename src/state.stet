@@ -156,11 +156,42 @@ pub fn State.answer(
   now: Moment,
   quiet_hours: QuietHours,
 ) -> Order? {
-  // A label is only told to show its current price, and the server remembers that it was.
+  // Just the new reports of known labels are answered. Each is recorded, along with any SHOW.
+  spec known = (old @labels).row(id)
+  claim (result is not none) == (known is some(before) and before.is_news(report))
+  claim if result is none { identical(self, old self) }
+  claim @differs_only_for(old self, id)
+  claim if result is some(order) and known is some(before) {
+    @labels.row(id) is some(after)
+      and after.has_heard(before, report, now)
+      and after.told == if order is :show(..) { after.schedule.current } else { none }
+  }
+
+  // **A safe time.** A label is only told to show its current price, on a good battery.
   claim if result is some(:show(_, _, shown, _)) {
-    @labels.get(id) is some(saved)
-      and saved.schedule.current?.picture == shown
-      and saved.told?.picture == shown
+    known is some(before)
+      and before.schedule.price_at(now)?.picture == shown
+      and report.millivolts >= 2400
+  }
+
+  // **Whole and unmixed.** Pieces and SHOWs belong to the cheapest transfer that turns the picture
+  // which the label reported into the one that it needs next.
+  claim if (old self).is_valid() and result is some(order) and known is some(before) {
+    if before.price_to_send(report, now) is some(price) and report.millivolts >= 2400 {
+      reported = if before.recognizes(report, now) {
+        (old @pictures).row((id, report.showing))
+      } else {
+        none
+      }
+
+      has_started = before.schedule.price_at(now)?.picture == price.picture
+      (old @pictures).row((id, price.picture)) is some(wanted)
+        and order.carries(transfer.cheapest(reported, wanted), report, has_started)
+        and transfer.cheapest(reported, wanted).delivers(reported, wanted)
+        and transfer.cheapest(reported, wanted).is_cheapest(reported, wanted)
+    } else {
+      order is :clean | :sleep(_)
+    }
   }
 
   // The ghosting rules go by the label's own count, and by the time of this waking.
@@ -185,6 +216,20 @@ pub fn State.answer(
 // A transfer is planned afresh at each waking, so there's no old plan to cancel when a price
 // changes.
 fn State.next_update(self, id: LabelId, label: Label, now: Moment) -> Update? {
+  claim (result is none) == (label.next_price() is none)
+  claim if result is some(update) and label.next_price() is some((price, starts)) {
+    confirmed = if label.confirmed is some(shown) {
+      @pictures.row((id, shown.picture))
+    } else {
+      none
+    }
+
+    @pictures.row((id, price.picture)) is some(wanted)
+      and update.picture == price.picture
+      and update.transfer == transfer.cheapest(confirmed, wanted)
+      and update.starts_in == starts.map(later => later - now)
+  }
+
   (price, starts) = try label.next_price()
   confirmed = label.confirmed.map(shown => @picture_of(id, shown))
   Update {
