@@ -35,6 +35,14 @@ pub type Hour = Int where 0 <= it <= 23
 pub data QuietHours { from: Hour, until: Hour, zone: zone.Zone }
 
 pub fn QuietHours.has(self, moment: Moment) -> Bool {
+  spec local_hour = @zone.to_local(moment).time.hour
+  claim result
+    == if @from <= @until {
+      @from <= local_hour < @until
+    } else {
+      local_hour >= @from or local_hour < @until
+    }
+
   hour = @zone.to_local(moment).time.hour
   (hour - @from).floor_mod(24) < (@until - @from).floor_mod(24)
 }

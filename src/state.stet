@@ -194,9 +194,31 @@ pub fn State.answer(
     }
   }
 
+  // **No label is left behind.** One with an old price gets at least a piece, or is told to show.
+  claim if (old self).is_valid() and result is some(order) and known is some(before) {
+    is_behind = before.schedule.price_at(now) is some(price) and price.picture != report.showing
+    if is_behind and report.panel == before.panel and report.millivolts >= 2400 {
+      order is :show(..) or (order is :receive(_, pieces) and not pieces.is_empty())
+    }
+  }
+
   // The ghosting rules go by the label's own count, and by the time of this waking.
-  claim if result is some(:show(_, _, _, :quick)) { report.ghosts < 8 }
-  claim if result is some(:clean) { quiet_hours.has(now) }
+  claim if result is some(:show(_, _, _, refresh)) and known is some(before) {
+    limit = if quiet_hours.has(now) { 2 } else { 8 }
+    (refresh is :quick) == (report.ghosts < limit and before.recognizes(report, now))
+  }
+
+  claim if result is some(order) and known is some(before) {
+    is_due = quiet_hours.has(now)
+      and report.ghosts >= 3
+      and before.recognizes(report, now)
+      and report.millivolts >= 2400
+    if before.price_to_send(report, now) is none {
+      (order is :clean) == is_due
+    } else {
+      is_due or order is not :clean
+    }
+  }
 
   var label = try @labels.get(id)
   if not label.hear(report, now) { return none }

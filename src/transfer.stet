@@ -64,11 +64,15 @@ pub fn cheapest(confirmed: Picture?, wanted: Picture) -> Transfer {
   // **Cost.** A partial update is never chosen when a full one costs less, nor the other way round.
   claim result.is_cheapest(confirmed, wanted)
 
+  // There's always something to send, unless the picture is the same.
+  claim result.body.size > 0 or confirmed == wanted
+
   // Whatever the costs are, a partial update never keeps the radio on for longer than a full one.
   claim if result.form is :rectangles { result.body.size < wanted.bytes.size }
 
   if confirmed is some(from) {
     body = patch.between(from, wanted)
+    proof patch.empty_patch_changes_nothing(body, from, wanted)
     full_cost = battery_cost(:full_image, wanted.bytes.size, wanted.panel)
     if battery_cost(:rectangles, body.size, wanted.panel) < full_cost {
       return Transfer(:rectangles, body)
