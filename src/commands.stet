@@ -55,8 +55,13 @@ fn cancel(id: LabelId) -> Text {
 fn list(only_stale: Bool) -> Text {
   (state, now) = (database.state(), Clock.now())
   cores.compute(() => {
-    entries = listing.all_labels(state, now)
-    listing.format(if only_stale { listing.only_stale(entries) } else { entries }, now)
+    entries = if only_stale {
+      listing.stale_labels(state, now)
+    } else {
+      listing.all_labels(state, now)
+    }
+
+    listing.format(entries, now)
   }) else fail Rejection.busy
 }
 

@@ -135,6 +135,14 @@ pub fn Label.has_wrong_panel(self) -> Bool {
   @last_waking is some(last) and last.report.panel != @panel
 }
 
+// Whether it has a price at `now`, and the server can't be sure that it shows it.
+pub spec fn Label.is_stale_at(self, now: Moment) -> Bool {
+  price = @schedule.price_at(now) else return false
+  is_sure =
+    @confirmed?.picture == price.picture and (@told is none or @told?.picture == price.picture)
+  not is_sure
+}
+
 // Whether it may be showing anything but its current price.
 pub fn Label.is_stale(self) -> Bool {
   // **Old prices.** A label with a price is stale until it has said that it shows that picture, and

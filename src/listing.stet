@@ -10,20 +10,42 @@ pub data Entry { id: LabelId, label: Label }
 
 // A price starts on time even if its label never wakes, so the saved schedule may be behind.
 fn entry(id: LabelId, take label: Label, now: Moment) -> Entry {
+  claim result.id == id and result.label.is_stale() == (old label).is_stale_at(now)
+  claim result.label.schedule.current == (old label).schedule.price_at(now)
+
   label.schedule.advance(now)
   Entry { id, label }
 }
 
 pub fn all_labels(state: State, now: Moment) -> List<Entry> {
+  claim result.map(it => it.id) == state.labels.entries().map(row => row.0)
+  claim every listed in result {
+    state.labels.row(listed.id) is some(saved)
+      and listed.label.is_stale() == saved.is_stale_at(now)
+      and listed.label.schedule.current == saved.schedule.price_at(now)
+  }
+
   state.labels.all().to_list().map(((id, label)) => entry(id, label, now))
 }
 
 // The label whose price started longest ago comes first.
-pub fn only_stale(entries: [Entry]) -> List<Entry> {
-  claim every listed in result { listed.label.is_stale() }
-  claim every each in entries { result.has(each) or not each.label.is_stale() }
+pub fn stale_labels(state: State, now: Moment) -> List<Entry> {
+  // The list has every label that's stale at this moment, and no others.
+  claim every id: LabelId {
+    result.any(listed => listed.id == id) == (state.labels.row(id)?.is_stale_at(now) == true)
+  }
 
-  stale = entries.filter(it => it.label.is_stale())
+  // **Old prices.** A label with a price is only left off if its own latest report was of that
+  // picture, and it hasn't since been told to show another.
+  claim every id: LabelId {
+    if state.labels.row(id) is some(saved) and saved.schedule.price_at(now) is some(price) {
+      result.any(listed => listed.id == id)
+        or (saved.last_waking?.report.showing == price.picture
+          and (saved.told is none or saved.told?.picture == price.picture))
+    }
+  }
+
+  stale = all_labels(state, now).filter(it => it.label.is_stale())
   stale.sorted_by(it => it.label.schedule.current?.starts else panic("a stale label has a price"))
 }
 

@@ -89,12 +89,12 @@ test "a label only ever changes to the wanted price, is listed until then, and g
   shop.set_price(0, none)
   for _ in 0..200 {
     shop.take_random_step(edit rng)
-    is_listed = listing.only_stale(listing.all_labels(shop.server, shop.now)).size == 1
+    is_listed = listing.stale_labels(shop.server, shop.now).size == 1
     expect is_listed or shop.device.screen == shop.wanted()
   }
 
   // It takes at most four wakings for the pieces, one to show them and one to say so.
   for _ in 0..6 { shop.wake(edit rng, percent_lost: 0) }
   expect shop.device.screen == shop.wanted()
-  expect listing.only_stale(listing.all_labels(shop.server, shop.now)).is_empty()
+  expect listing.stale_labels(shop.server, shop.now).is_empty()
 }

@@ -202,6 +202,13 @@ pub fn State.answer(
     }
   }
 
+  // A label that reports its current price's picture is no longer stale.
+  claim if result is not none and known is some(before) and report.panel == before.panel {
+    if before.schedule.price_at(now)?.picture == report.showing {
+      @labels.row(id)?.is_stale_at(now) == false
+    }
+  }
+
   // The ghosting rules go by the label's own count, and by the time of this waking.
   claim if result is some(:show(_, _, _, refresh)) and known is some(before) {
     limit = if quiet_hours.has(now) { 2 } else { 8 }
