@@ -30,7 +30,8 @@ Each is one line, over TCP. The reply is `OK`, or `ERR` and a word. A listing is
 |-|-|
 | `AUTH token` | Signs in. It has to come first. |
 | `ADD id width height key` | Adds a label. Its id is a 32-bit number, each side is up to 1,024 pixels, and its key is 32 hex digits. |
-| `REMOVE id` | Forgets a label. |
+| `REMOVE id` | Removes a label and its prices. Its count of wakings is kept, in case it's added again. |
+| `FORGET id` | Removes a label and its count too. Use it only for one that has lost its own count, and then add it again. |
 | `SET id price picture [start]` | Sets a price, now or from an RFC 3339 time. `price` is a word for listings, and `picture` is a binary PBM file in base64. |
 | `CANCEL id` | Drops the label's prices that haven't started. |
 | `STALE` | Lists the labels that may not show their current price, with the earliest `since` first. |

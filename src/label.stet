@@ -20,13 +20,20 @@ pub type Label {
   pub readonly confirmed: Price? = none,
   // What it was then told to show. Only its next waking says whether it did.
   pub readonly told: Price? = none,
+  // The number of the last waking that was heard before it was removed and added again.
+  pub readonly earlier_count: u32 = 0,
 }
   // Only the label's own latest word confirms a picture.
   claim if @confirmed is some(price) { @last_waking?.report.showing == price.picture }
 
 pub Label is store.Row
 
-pub fn Label.new(panel: Panel, key: RadioKey) -> Label { Label { panel, key } }
+pub fn Label.new(panel: Panel, key: RadioKey, earlier_count: u32) -> Label {
+  Label { panel, key, earlier_count }
+}
+
+// The number of the last waking that was heard.
+pub fn Label.count(self) -> u32 { @last_waking?.report.waking else @earlier_count }
 
 pub spec fn Label.differs_only_in_schedule(self, before: Label) -> Bool {
   self == Label { ..before, schedule: @schedule }
@@ -52,7 +59,7 @@ fn Label.recognized_prices(self) -> List<Price> {
 }
 
 pub spec fn Label.is_news(self, report: Report) -> Bool {
-  report.waking > (@last_waking?.report.waking else 0)
+  report.waking > (@last_waking?.report.waking else @earlier_count)
 }
 
 // Whether the server can tell what's on the screen. That's the current price's picture, the one
@@ -83,7 +90,7 @@ pub fn Label.hear(edit self, report: Report, now: Moment) -> Bool {
     identical(self, old self)
   }
 
-  if report.waking <= (@last_waking?.report.waking else 0) { return false }
+  if report.waking <= @count() { return false }
   @schedule.advance(now)
   @confirmed = @recognized_prices()
     .first_where(price => price.picture == report.showing and report.panel == @panel)

@@ -155,7 +155,7 @@ test "a price needs a label, a picture of its size, and a start that's still to 
 
     expect command("CANCEL 1") == "OK"
     expect command("REMOVE 1") == "OK"
-    for line in ["SET 1 10 {upload(10)}", "CANCEL 1", "REMOVE 1"] {
+    for line in ["SET 1 10 {upload(10)}", "CANCEL 1", "REMOVE 1", "FORGET 1"] {
       expect command(line) == "ERR missing"
     }
   })
@@ -222,6 +222,56 @@ test "a WAKE gets no reply if it's forged, repeated, late or from an unknown lab
     expect transmit(1, concat([latest[..latest.size - 8], "12345678"])).is_empty()
     expect transmit(1, latest).size == 1
     for ignored in [latest, late, stranger.wake(), [1]] { expect transmit(1, ignored).is_empty() }
+  })
+}
+
+// ## Adding a label again
+
+fn add_again(price: Int, removal: Str = "REMOVE") {
+  expect command("{removal} 1") == "OK"
+  expect command("ADD 1 296 128 {key}") == "OK"
+  set_price(1, price)
+}
+
+test "an old WAKE can't take a label that's added again off the stale list" {
+  with_server(() => {
+    var device = showing(10)
+    set_price(1, 11)
+    expect wake(edit device) == ["piece"]
+    recording = device.wake()
+    expect device.obey(transmit(1, recording)[0]) == "show patch"
+
+    add_again(10)
+    power_loss()
+    start([])
+    add_again(10)  // The count has to last even if the label isn't heard in between.
+    expect transmit(1, recording).is_empty()
+    expect listed("STALE") == ["1 stale silent wants=10"]
+    expect download(edit device) == "show image" and device.screen == pixels(10)
+  })
+}
+
+test "a repeated WAKE gets no pieces that would displace those of a SHOW" {
+  with_server(() => {
+    var device = showing(10)
+    set_price(1, 11)
+    expect wake(edit device) == ["piece"]
+    repeated = device.wake()
+    show = transmit(1, repeated)[0]
+    add_again(12)
+    expect transmit(1, repeated).is_empty()
+    expect device.obey(show) == "show patch" and device.screen == pixels(11)
+  })
+}
+
+test "a label that has lost its count is answered once it's forgotten and added again" {
+  with_server(() => {
+    var device = showing(10)
+    device.waking = 0
+    add_again(10)
+    expect wake(edit device).is_empty()
+    add_again(10, removal: "FORGET")
+    expect wake(edit device) == ["sleep 60"] and listed("STALE").is_empty()
   })
 }
 

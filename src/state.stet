@@ -16,6 +16,9 @@ pub type State {
   pub readonly labels: store.Table<LabelId, Label> = store.Table(max_rows: max_labels),
   // These are apart from the labels, whose rows are saved again at every waking.
   pictures: store.Table<(LabelId, Fingerprint), Picture> = store.Table(),
+  // Each removed label's count of wakings, by the fingerprint of its key. Without it, an old WAKE
+  // would be believed once the label was added again.
+  counts: store.Table<(LabelId, Fingerprint), u32> = store.Table(),
 }
 
 pub State is store.Tables
@@ -55,10 +58,12 @@ pub fn State.new() -> State { State {} }
 
 pub fn State.label(self, id: LabelId) -> Label { @labels.get(id) else fail Rejection.missing }
 
-// Whether every label but this one has the row and the pictures that it had.
+// Whether every label but this one has the row, the pictures and the counts that it had.
 spec fn State.differs_only_for(self, before: State, id: LabelId) -> Bool {
   @labels.differs_only_at(before.labels, id) and every other: LabelId, name: Fingerprint {
-    other == id or @pictures.row((other, name)) == before.pictures.row((other, name))
+    other == id
+      or (@pictures.row((other, name)) == before.pictures.row((other, name))
+        and @counts.row((other, name)) == before.counts.row((other, name)))
   }
 }
 
@@ -66,12 +71,18 @@ spec fn State.differs_only_for(self, before: State, id: LabelId) -> Bool {
 
 pub fn State.add_label(edit self, id: LabelId, panel: Panel, key: RadioKey) {
   claim fails == ((old @labels).has(id) or (old @labels).size() >= 50_000)
-  claim if fails { identical(self, old self) } else { @labels.row(id) == Label(panel, key) }
+  spec earlier_count = (old @counts).row((id, picture.fingerprint_of(key))) else 0
+  claim if fails {
+    identical(self, old self)
+  } else {
+    @labels.row(id) == Label(panel, key, earlier_count)
+  }
+
   claim @differs_only_for(old self, id)
 
   if @labels.has(id) { fail Rejection.exists }
   if @labels.size() >= max_labels { fail Rejection.full }
-  @labels.insert(id, Label(panel, key))
+  @labels.insert(id, Label(panel, key, @counts.get((id, picture.fingerprint_of(key))) else 0))
 }
 
 pub fn State.remove_label(edit self, id: LabelId) {
@@ -79,8 +90,36 @@ pub fn State.remove_label(edit self, id: LabelId) {
   claim not @labels.has(id)
   claim @differs_only_for(old self, id)
 
-  for unneeded in @label(id).pictures() { @pictures.remove((id, unneeded)) }
+  label = @label(id)
+  for unneeded in label.pictures() { @pictures.remove((id, unneeded)) }
+  @counts.put((id, picture.fingerprint_of(label.key)), label.count())
   @labels.remove(id)
+}
+
+// Removes a label that has lost its own count of wakings, so that it can start again from 1.
+pub fn State.forget_label(edit self, id: LabelId) {
+  claim fails == not (old @labels).has(id)
+  claim not @labels.has(id)
+  claim @differs_only_for(old self, id)
+
+  key = @label(id).key
+  @remove_label(id)
+  @counts.remove((id, picture.fingerprint_of(key)))
+}
+
+// **Old WAKEs.** Removing a label and adding it again doesn't change which reports are new.
+pub fn keeps_its_count(
+  edit state: State,
+  id: LabelId,
+  panel: Panel,
+  report: Report,
+) -> ProofOnly<Bool> fails nothing {
+  claim result
+
+  before = state.labels.get(id) else return proof_only(true)
+  state.remove_label(id) catch _ { return proof_only(false) }
+  state.add_label(id, panel, before.key) catch _ { return proof_only(true) }
+  proof_only(state.labels.row(id)?.is_news(report) == before.is_news(report))
 }
 
 // If `starts` is none, the price starts now.
