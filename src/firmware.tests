@@ -2,10 +2,9 @@
 import cursor
 import sha256
 
-pub const key: List<u8> = List.filled_by(16, i => u8(i))
-
 pub data Device {
   id: u32 = 1,
+  key: List<u8> = List.filled_by(16, i => u8(i)),
   width: u16 = 296,
   height: u16 = 128,
   room: u8 = 8,
@@ -18,7 +17,7 @@ pub data Device {
   pieces: Map<Int, List<u8>> = Map(),
 }
 
-fn tag(message: [u8]) -> List<u8> { sha256.hmac_bytes(key, message)[..8] }
+fn Device.tag(self, message: [u8]) -> List<u8> { sha256.hmac_bytes(@key, message)[..8] }
 
 fn Device.first_missing(self) -> Int {
   var index = 0
@@ -53,7 +52,7 @@ pub fn Device.wake(edit self) -> List<u8> {
   packet.push(@room)
   packet.put_be16(@millivolts)
   packet.push(@ghosts)
-  @wake_tag = tag(packet)
+  @wake_tag = @tag(packet)
   packet + @wake_tag
 }
 
@@ -61,7 +60,7 @@ pub fn Device.wake(edit self) -> List<u8> {
 // without checking the fingerprint, so that a mistake of the server's reaches the screen.
 pub fn Device.obey(edit self, reply: [u8]) -> Text {
   body = reply[..reply.size - 8]
-  if reply[body.size..] != tag(concat([body, @wake_tag])) { return "ignored" }
+  if reply[body.size..] != @tag(concat([body, @wake_tag])) { return "ignored" }
 
   var input = cursor.new(body)
   kind = input.u8()
