@@ -9,6 +9,7 @@ import tasks
 import zone
 import server/config
 import server/saved_state
+import ./commands
 import ./ghosting { Hour, QuietHours }
 import ./radio
 import ./staff
@@ -21,6 +22,10 @@ data Options is cli.Cli {
   quiet_from: Hour = 2,   // the local hour from which labels may flash to clear ghosting
   quiet_until: Hour = 5,  // the local hour at which that stops
 }
+
+// Commands and reports each have one way in, which checks who sent them.
+claim never uses commands.run except [staff.handle_connection]
+claim never uses state.State.answer except [radio.replies_to]
 
 // The exit code is 2 for a bad setting, 3 if the data is in use, 4 if it's damaged, and 1 for any
 // other failure.

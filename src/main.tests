@@ -12,6 +12,7 @@ with scenarios
 
 const token = "0123456789abcdefghij"
 const key = "000102030405060708090a0b0c0d0e0f"
+const other_key = "f0e1d2c3b4a5968778695a4b3c2d1e0f"
 
 fn with_server(scenario: fn()) {
   scenarios.run(
@@ -124,6 +125,7 @@ test "a malformed command is rejected" {
       "1 0 8 {key}",
       "1 8 1025 {key}",
       "1 8 8 00",
+      "1 8 8 not-hex",
     ] {
       expect command("ADD {arguments}") == "ERR bad"
     }
@@ -151,6 +153,7 @@ test "a price needs a label, a picture of its size, and a start that's still to 
     expect command("SET 1 10 {upload(10)} tomorrow") == "ERR bad"
     expect command("SET 1 1\0 {upload(10)}") == "ERR bad"
     expect command("SET 1 10 {upload(10)[..400]}") == "ERR bad"
+    expect command("SET 1 10 not*base64") == "ERR bad"
     expect command("SET 2 10 {upload(10)}") == "ERR size"
 
     expect command("CANCEL 1") == "OK"
@@ -220,6 +223,7 @@ test "a WAKE gets no reply if it's forged, repeated, late or from an unknown lab
     late = device.wake()
     latest = device.wake()
     expect transmit(1, concat([latest[..latest.size - 8], "12345678"])).is_empty()
+    expect transmit(1, latest + [0]).is_empty()
     expect transmit(1, latest).size == 1
     for ignored in [latest, late, stranger.wake(), [1]] { expect transmit(1, ignored).is_empty() }
   })
@@ -435,6 +439,21 @@ test "when two people set a price as the label wakes, it ends with the one that'
     expect download(edit device) == "show patch" and wake(edit device) == ["sleep 60"]
     winner = [12, 13].first_where(price => device.screen == pixels(price)) else panic("neither won")
     expect listed("LIST") == ["1 current ok shows={winner} wants={winner}"]
+  })
+}
+
+test "a WAKE that races with a change of key is never credited to the new label" {
+  with_server(() => {
+    var device = showing(10)
+    expect send("staff", "AUTH {token}") == "OK"
+    lines = "REMOVE 1\nADD 1 296 128 {other_key}\nSET 1 10 {upload(10)}"
+    (orders, replies) =
+      simulate(only: [], () => tasks.all(() => wake(edit device), () => send("staff", lines)))
+    scenarios.close("staff")
+
+    expect replies == "OK\nOK\nOK" and (orders.is_empty() or orders == ["sleep 60"])
+    expect listed("STALE") == ["1 stale silent wants=10"]
+    expect wake(edit device).is_empty()
   })
 }
 

@@ -2,9 +2,11 @@
 import net
 import tasks
 import server/rules
+import server/saved_state
 import ./ghosting { QuietHours }
+import ./orders { Order }
 import ./packets { Wake }
-import ./state { database }
+import ./state { State, database }
 
 data Datagram { sender: net.Peer, wake: Wake }
 
@@ -34,6 +36,16 @@ fn next_datagram(socket: net.Socket) -> tasks.Next<Datagram> {
 // An order is saved before it's sent, so a crash can't make the server forget what a label may
 // show.
 fn replies_to(wake: Wake, quiet_hours: QuietHours) -> List<List<u8>> {
+  // Only a report that passed with the label's present key reaches the saved data.
+  claim before State.answer(state, id, heard, _, _) {
+    id == wake.label and state.key_of(id) is some(present) and wake.report(present) == heard
+  }
+
+  // The replies are of the order that was saved.
+  claim before Wake.replies(_, sent, _) {
+    any saved_state.Database<State>.change<Order?>(_, _) returned saved { saved == sent }
+  }
+
   key = database.state().key_of(wake.label) else return []
   report = wake.report(key) else return []
 

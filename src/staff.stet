@@ -30,6 +30,12 @@ pub fn serve(address: net.Address, tokens: config.Tokens, background: concurrent
 }
 
 fn handle_connection(edit connection: listener.Connection, tokens: config.Tokens) {
+  claim before commands.run(_) {
+    any auth_throttle.verify_token_text(_, _, accepted) returned :valid(_) {
+      identical(accepted, tokens)
+    }
+  }
+
   connection.mark_idle()
   line = connection.read_line(max_sign_in_size).utf8_lossy()
   ["AUTH", token] = line.words().list() else return connection.send("ERR denied\n")
