@@ -39,6 +39,10 @@ pub spec fn Label.differs_only_in_schedule(self, before: Label) -> Bool {
   self == Label { ..before, schedule: @schedule }
 }
 
+pub spec fn Label.differs_only_in_key(self, other: Label) -> Bool {
+  self == Label { ..other, key: @key }
+}
+
 pub spec fn Label.needs(self, name: Fingerprint) -> Bool {
   @schedule.current?.picture == name
     or @told?.picture == name

@@ -1,5 +1,6 @@
 // Tells staff what the labels show, and why one may be behind.
 import ./label { Label, LabelId }
+import ./rejection { Rejection }
 import ./state { State }
 
 const silent_after = 10m  // A label should have woken ten times by then.
@@ -84,4 +85,29 @@ fn health(label: Label, now: Moment) -> Health {
   if now - last.at >= silent_after { return :silent }
   if label.has_wrong_panel() { return :wrong_size }
   if last.report.is_battery_low() { :low_battery } else { :ok }
+}
+
+// ## Keys are secret
+
+// A label's line, in any listing, is the same whatever its key is.
+pub proof fn line_hides_the_key(id: LabelId, one: Label, other: Label, now: Moment) {
+  require one.differs_only_in_key(other)
+
+  claim entry(id, one, now).line(now) == entry(id, other, now).line(now)
+}
+
+// So is the reply to STATUS, or its refusal.
+pub proof fn status_hides_the_key(one: State, other: State, id: LabelId, now: Moment) {
+  require match (one.labels.row(id), other.labels.row(id)) {
+    (some(first), some(second)) => first.differs_only_in_key(second)
+    (first, second) => first is none and second is none
+  }
+
+  claim status_outcome(one, id, now) == status_outcome(other, id, now)
+}
+
+type Outcome = replied(Text) | refused(Rejection)
+
+fn status_outcome(state: State, id: LabelId, now: Moment) -> Outcome {
+  :replied(status(state, id, now) catch reason { return :refused(reason) })
 }

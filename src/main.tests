@@ -387,6 +387,52 @@ test "an upcoming price is sent ahead, and shown when it starts unless it's canc
   })
 }
 
+// ## Secrets
+
+// The simulated network's delays differ from run to run, even with the same key.
+fn is_time(field: Str) -> Bool { field.starts_with("since=") or field.starts_with("heard=") }
+
+// Returns all that the staff are told, and the log, in a shop whose label has this key.
+fn seen_with_key(secret: Str) -> List<Text> {
+  var seen = List<Text>()
+  with_server(() => {
+    since = checkpoint()
+    var device = Device { key: codec.from_hex(secret) else panic("it's hex") }
+    var forger = Device { key: [] }
+    for line in [
+      "ADD 1 296 128 {secret}",
+      "ADD 2 296 128 {key}",
+      "ADD 1 296 128 {key}",
+      "SET 2 10 {upload(10)}",
+      "SET 1 10 {upload(10)}",
+      "SET 1 11 {upload(11)} 9999-01-01T00:00:00Z",
+      "STATUS 1",
+      "STALE",
+      "LIST",
+      "CANCEL 1",
+      "REMOVE 1",
+      "STATUS 1",
+      "ADD 1 296 128 {secret}",
+    ] {
+      seen.extend(command(line).words().filter(word => not is_time(word)).map(word => "{word}"))
+      seen.extend(wake(edit forger))
+      _ = wake(edit device)
+    }
+
+    set_disk_fault(:full)
+    expect wake(edit device).is_empty()
+    seen.push(command("ADD 3 296 128 {secret}"))
+    expect since.was_logged("can't save a waking") and not since.was_logged(token)
+    seen.extend(since.log_lines())
+  })
+
+  seen
+}
+
+test "no reply to staff, and nothing in the log, depends on a label's key" {
+  expect seen_with_key(key) == seen_with_key(other_key)
+}
+
 // ## Races and failures
 
 test "a transfer carries on from where it was after a restart" {
