@@ -14,7 +14,7 @@ const token = "0123456789abcdefghij"
 const key = "000102030405060708090a0b0c0d0e0f"
 const other_key = "f0e1d2c3b4a5968778695a4b3c2d1e0f"
 
-fn with_server(scenario: fn()) {
+fn with_server(scenario: fn(), flags: [Text] = []) {
   scenarios.run(
     main,
     settings: [
@@ -25,7 +25,7 @@ fn with_server(scenario: fn()) {
       "127.0.0.1:8090",
       "--data",
       "data",
-    ],
+    ] + flags,
     () => {
       skip_to_hour(12)
       scenario()
@@ -309,6 +309,23 @@ test "a ghosted label is cleaned once, in the quiet hours" {
   })
 }
 
+test "the quiet hours can be moved, and may run past midnight" {
+  with_server(flags: ["--quiet-from", "22", "--quiet-until", "1"], () => {
+    var device = showing(10)
+    for (hour, order) in [
+      (21, "sleep 60"),
+      (22, "clean"),
+      (0, "clean"),
+      (1, "sleep 60"),
+      (2, "sleep 60"),
+    ] {
+      device.ghosts = 3
+      skip_to_hour(hour)
+      expect wake(edit device) == [order]
+    }
+  })
+}
+
 // ## Listings
 
 test "a label is stale until it confirms the new picture" {
@@ -384,6 +401,28 @@ test "an upcoming price is sent ahead, and shown when it starts unless it's canc
     wait(2m)
     expect wake(edit device) == [if is_canceled { "sleep 60" } else { "show patch" }]
     expect device.screen == pixels(if is_canceled { 10 } else { 60 })
+  })
+}
+
+test "a price starts on time for the label and for each command, though the label is asleep" {
+  with_server(() => {
+    var device = showing(10)
+    starts = server_time() + 1m
+    expect command("SET 1 11 {upload(11)} {starts}") == "OK"
+    expect wake(edit device) == ["piece"]
+
+    move_clock(starts - 1500ms - server_time())
+    expect wake(edit device) == ["sleep 2"]
+    expect listed("STALE").is_empty() and listed("STATUS 1").size == 2
+
+    move_clock(starts - server_time())
+    behind = "1 stale ok shows=10 wants=11"
+    match each("STALE", "LIST", "STATUS 1", "CANCEL 1") {
+      "CANCEL 1" => expect command("CANCEL 1") == "OK"  // It's too late to cancel it.
+      listing => expect listed(listing) == [behind]
+    }
+
+    expect wake(edit device) == ["show patch"] and device.screen == pixels(11)
   })
 }
 
