@@ -34,8 +34,6 @@ pub proof fn empty_patch_changes_nothing(patch: [u8], from: Picture, to: Picture
 
   if patch.is_empty() {
     prove every at in 0..to.bytes.size { from.bytes[at] == to.bytes[at] } by {
-      picture.every_byte_has_a_place(from, at)
-      picture.every_byte_has_a_place(to, at)
       (column, row) = (at % to.panel.columns(), at / to.panel.columns())
       prove byte_after(patch, column, row, from.byte_at(column, row)) == to.byte_at(column, row)
     }
