@@ -2,6 +2,7 @@
 
 ## Open questions
 - **Can a real label be given a new key?** That's the safe way to recover one that has lost its count of wakings. In case it can't, FORGET drops the server's count too. A recording of one of its old WAKEs would then be believed, which could break rules 1, 2 and 6. If labels can take a new key, FORGET should go.
+- **Is a label with no price stale?** Taken as no, since there's nothing that it should show. So one that's removed, or added again and not yet priced, may still show an old price without being on the list. LIST calls the second `unpriced`.
 - **What is "a safe time to show it"?** Taken as: the label has every piece, the price has started, and the battery can finish a refresh. A new price never waits for the store to close. Only a refresh that just clears ghosting does.
 - **What do real labels spend?** SPEC.md names no hardware, so the protocol, the battery costs, the lowest safe voltage and the ghosting limits are this program's own. They need checking against a real label.
 - **Does "a full update" mean a full image, or a full refresh too?** Taken as the image. The refresh is chosen separately, by ghosting, so it costs the same however the picture was sent.
@@ -25,6 +26,7 @@
 - Only a label's next different picture is sent ahead of time. If several prices start while it's away, it skips to the latest.
 - A SHOW that's already on its way can't be called back. If the price changes just then, the label shows the earlier one whole, and is stale until it catches up.
 - Setting a price now leaves the upcoming ones in place. An upcoming price replaces one with the same start, and a start that has passed is refused.
-- A removed label keeps its picture, and gets no replies. If it's added again with the same key, its count of wakings carries on, however long it was away. With a new key, it starts again.
+- A price that the server has saved as current stays so if the clock is set back.
+- A removed label keeps its picture, and gets no replies. If it's added again with the same key, its count of wakings carries on, however long it was away. With a new key, it starts again. Those counts are kept for good, and don't use up the room for labels.
 - While the server can't save, labels get no replies and keep their pictures.
 - There's room for 50,000 labels, with 16 upcoming prices each. A price's name may take 64 bytes.

@@ -45,14 +45,24 @@ A label is `current`, `stale` or `unpriced`, and then `ok`, `silent` (not heard 
 [src/rejection.stet](src/rejection.stet) explains most errors. The others are `denied` for a bad token, `too_long` for a line over 256 KiB, and `down` for a write that may not have been saved.
 
 ## What's proved
-These are about the server's decisions, given what a label reports. Pictures and transfers are told apart by 64 bits of SHA-256, and nothing proves that two never share those.
-- **A label is told to show a picture exactly when** it reports every piece of that very transfer, the price is the current one, and the battery has at least 2.4 V. Each piece that's sent belongs to the transfer that it names, and the pieces leave out none of it.
-- **Applying the rectangles reproduces the wanted picture,** pixel for pixel. That covers both finding them and encoding them.
-- **A partial update is never chosen when a full one costs less,** nor the other way round, and one that's chosen is always fewer bytes. The cost formula is only tested, and the rectangles may not be the cheapest possible.
-- **When a schedule is brought up to date,** the latest price to have started becomes current, and none does so early.
-- **A label with a price counts as stale** unless its latest report was of that picture, and it hasn't since been told to show another.
-- **There are never more than eight quick refreshes in a row,** and a label is only cleaned in the quiet hours. Working out the local hour is only tested.
+**At each waking,** going by what the label reports:
+- **A label is told to show a picture exactly when** it doesn't show its current price, is the size it was added with, has at least 2.4 V, and reports every piece of the transfer for that price.
+- **That transfer gives exactly the price's picture.** It's the full image, or rectangles that turn the picture which the label reported into it, pixel for pixel.
+- **A label with an old price always gets a piece or a SHOW,** if it's the right size and has the battery. The pieces are true pieces of that transfer, beginning with the first that it lacks, and as many as it can take. That the transfer then ends, over a bad link, is only tested.
+- **A partial update is never chosen when a full one costs less,** nor the other way round, by the costs in NOTES.md. The rectangles may not be the cheapest possible.
+- **There are never more than eight quick refreshes in a row,** and a label is only cleaned in the quiet hours. One that's due for cleaning and has no price to collect gets it. Turning the time into a local hour is only tested.
+- **A WAKE counts only if it's newer than the last one heard,** even if the label has been removed and added again with the same key. FORGET sets that aside on purpose.
 
-It's checked at each save that every picture a label needs is stored.
+**For staff:**
+- **STALE finds every label with a price that has started,** unless its latest report was of that picture and it hasn't since been told to show another. A label that reports its current price's picture, and the right size, comes off the list. Sorting the list and writing it out are only tested.
+- **Setting a price keeps the other upcoming ones,** in order, apart from one with the same start. Canceling drops just those that haven't started. The latest price to have started is the current one.
+- **Adding, removing, setting and canceling succeed exactly when they're valid.** Neither they nor a waking change any other label. Which error a refusal gives is only tested.
+- **Every change keeps just the pictures that the labels need,** each of the right size and under its own fingerprint. The proofs about transfers rest on this. It isn't checked of data that's loaded, but a save does check that each label it changes has its pictures.
 
-The rest is only tested. That includes setting and canceling prices, picking the two pictures to compare, the packets and their tags, signing in, reading PBM files and making the listings. The tests also run a label over a link that loses, repeats and reorders packets, crash the server as it saves, and drive the built program with 500 labels and with the largest picture.
+**Who may do what:**
+- **No command runs until a token has been accepted,** and no report is recorded unless it passed the check of its tag with the label's present key. Replies are made from the order that was saved. The two checks themselves are only tested.
+- **A label's key makes no difference to STATUS, or to its line in a listing.** That it makes none to the other replies to staff, or to the log, is only tested. Timing isn't covered.
+
+**Where the proofs stop.** Pictures and transfers are told apart by 64 bits of SHA-256, and nothing proves that two never share those. The proofs trust the store, and don't rule out a panic, which would leave one waking or command unanswered.
+
+The rest is only tested. That includes the packets' bytes, reading commands, settings and PBM files, and passing the right time to the proved code. The tests also run three labels over a link that loses, repeats and reorders packets, while their batteries change and staff remove them and add them again. They crash the server as it saves, and drive the built program with 500 labels and with the largest picture.
