@@ -185,6 +185,21 @@ test "a label that has lost its picture gets a full image" {
   })
 }
 
+test "a label that holds most of a full image finishes it, though its picture becomes known" {
+  with_server(() => {
+    var device = Device { screen: pixels(10) }
+    expect command("ADD 1 296 128 {key}") == "OK"
+    expect command("SET 1 60 {upload(60)} {server_time() + 2m}") == "OK"
+    for _ in 0..6 { expect wake(edit device).size == 8 }
+
+    // It lacks two pieces of the image, and the patch has eleven.
+    set_price(1, 10)
+    expect wake(edit device).size == 2
+    wait(2m)
+    expect wake(edit device) == ["show image"] and device.screen == pixels(60)
+  })
+}
+
 test "a label that was added with the wrong size gets no picture" {
   with_server(() => {
     expect command("ADD 1 296 128 {key}") == "OK"
