@@ -227,7 +227,7 @@ pub fn State.answer(
       (old @pictures).row((id, price.picture)) is some(wanted)
         and order.carries(transfer.cheapest(reported, wanted), report, has_started)
         and transfer.cheapest(reported, wanted).delivers(reported, wanted)
-        and transfer.cheapest(reported, wanted).is_cheapest(reported, wanted)
+        and transfer.cheapest(reported, wanted).is_cheapest(reported, wanted, report)
     } else {
       order is :clean | :sleep(_)
     }

@@ -2,6 +2,7 @@
 // that's chosen into pieces.
 import ./patch
 import ./picture { Fingerprint, Panel, Picture }
+import ./report { Report }
 
 // With its header and tag, a piece fits in one frame of a low-power radio.
 const piece_size = 96
@@ -36,6 +37,14 @@ spec fn image_cost(size: Int) -> Int { 1500 * ((size + 95) / 96) + 20 * size }
 
 spec fn patch_cost(size: Int, picture_size: Int) -> Int { image_cost(size) + picture_size }
 
+// What a label has already spent on the pieces of this body that it holds.
+spec fn spent_on(body: [u8], report: Report) -> Int {
+  id = picture.fingerprint_of(body)
+  range_list(0, (body.size + 95) / 96).sum(index => {
+    if report.holds(id, index) { 1500 + 20 * min(96, body.size - 96 * index) } else { 0 }
+  })
+}
+
 // Whether the transfer gives exactly the wanted picture to a label that shows `confirmed`.
 pub spec fn Transfer.delivers(self, confirmed: Picture?, wanted: Picture) -> Bool {
   match @form {
@@ -44,13 +53,22 @@ pub spec fn Transfer.delivers(self, confirmed: Picture?, wanted: Picture) -> Boo
   }
 }
 
-// A tie goes to the full image.
-pub spec fn Transfer.is_cheapest(self, confirmed: Picture?, wanted: Picture) -> Bool {
+// Whether it leaves the label that sent this report the least to spend. A tie goes to the image.
+pub spec fn Transfer.is_cheapest(
+  self,
+  confirmed: Picture?,
+  wanted: Picture,
+  report: Report,
+) -> Bool {
   from = confirmed else return @form is :full_image
   full_size = wanted.bytes.size
+  rest_of_image = image_cost(full_size) - spent_on(wanted.bytes, report)
   match @form {
-    :rectangles => patch_cost(@body.size, full_size) < image_cost(full_size)
-    :full_image => image_cost(full_size) <= patch_cost(patch.between(from, wanted).size, full_size)
+    :rectangles => patch_cost(@body.size, full_size) - spent_on(@body, report) < rest_of_image
+    :full_image => {
+      other = patch.between(from, wanted)
+      rest_of_image <= patch_cost(other.size, full_size) - spent_on(other, report)
+    }
   }
 }
 
@@ -62,7 +80,7 @@ pub fn cheapest(confirmed: Picture?, wanted: Picture) -> Transfer {
   claim result.id == picture.fingerprint_of(result.body)
 
   // **Cost.** A partial update is never chosen when a full one costs less, nor the other way round.
-  claim result.is_cheapest(confirmed, wanted)
+  claim every report: Report { result.is_cheapest(confirmed, wanted, report) }
 
   // There's always something to send, unless the picture is the same.
   claim result.body.size > 0 or confirmed == wanted
