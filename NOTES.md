@@ -18,7 +18,7 @@
 
 ## Other rules
 - Pictures are black and white. Staff draw them, and the server doesn't check that one says the price it's listed under.
-- A transfer costs 150 µJ a piece and 2 µJ a byte. Rectangles also cost 0.1 µJ for each byte of the picture, which the label has to copy. A tie goes to the full image.
+- A transfer costs 150 µJ a piece and 2 µJ a byte. Rectangles also cost 0.1 µJ for each byte of the picture, which the label has to copy. Pieces that the label already holds cost nothing more. A tie goes to the full image.
 - A label whose picture the server doesn't know gets a full image and a full refresh.
 - A label under 2.4 V gets no pieces or cleaning either, and one of the wrong size gets no picture.
 - An idle label sleeps for 60 seconds, so a new price may take that long to begin arriving.

@@ -1,23 +1,15 @@
 import ./drawing { usual_panel }
+import ./reports { holds_nothing }
 
-const blank: Transfer = transfer.cheapest(none, drawing.with_blocks(usual_panel, []))  // 50 pieces
+// It has 50 pieces.
+const blank: Transfer = transfer.cheapest(none, drawing.with_blocks(usual_panel, []), holds_nothing)
 
 fn update(starts_in: Duration? = none) -> Update {
   Update { picture: Fingerprint(2), transfer: blank, starts_in }
 }
 
 fn holding(first_missing: u16, later_pieces: u16 = 0, room: report.Room = 4) -> Report {
-  Report {
-    waking: 1,
-    panel: usual_panel,
-    showing: Fingerprint(1),
-    transfer: blank.id,
-    first_missing,
-    later_pieces,
-    room,
-    millivolts: 2400,
-    ghosts: 3,
-  }
+  Report { ..holds_nothing, transfer: blank.id, first_missing, later_pieces, room }
 }
 
 fn by_day(label: Report, next: Update?) -> Order {

@@ -225,9 +225,9 @@ pub fn State.answer(
 
       has_started = before.schedule.price_at(now)?.picture == price.picture
       (old @pictures).row((id, price.picture)) is some(wanted)
-        and order.carries(transfer.cheapest(reported, wanted), report, has_started)
-        and transfer.cheapest(reported, wanted).delivers(reported, wanted)
-        and transfer.cheapest(reported, wanted).is_cheapest(reported, wanted, report)
+        and order.carries(transfer.cheapest(reported, wanted, report), report, has_started)
+        and transfer.cheapest(reported, wanted, report).delivers(reported, wanted)
+        and transfer.cheapest(reported, wanted, report).is_cheapest(reported, wanted, report)
     } else {
       order is :clean | :sleep(_)
     }
@@ -275,7 +275,7 @@ pub fn State.answer(
     is_quiet_hour: quiet_hours.has(now),
   }
 
-  order = orders.choose(report, @next_update(id, label, now), screen)
+  order = orders.choose(report, @next_update(id, label, report, now), screen)
   if order is :show(..) { label.note_told_to_show() }
   @save(id, label)
   order
@@ -283,7 +283,7 @@ pub fn State.answer(
 
 // A transfer is planned afresh at each waking, so there's no old plan to cancel when a price
 // changes.
-fn State.next_update(self, id: LabelId, label: Label, now: Moment) -> Update? {
+fn State.next_update(self, id: LabelId, label: Label, report: Report, now: Moment) -> Update? {
   claim (result is none) == (label.next_price() is none)
   claim if result is some(update) and label.next_price() is some((price, starts)) {
     confirmed = if label.confirmed is some(shown) {
@@ -294,7 +294,7 @@ fn State.next_update(self, id: LabelId, label: Label, now: Moment) -> Update? {
 
     @pictures.row((id, price.picture)) is some(wanted)
       and update.picture == price.picture
-      and update.transfer == transfer.cheapest(confirmed, wanted)
+      and update.transfer == transfer.cheapest(confirmed, wanted, report)
       and update.starts_in == starts.map(later => later - now)
   }
 
@@ -302,7 +302,7 @@ fn State.next_update(self, id: LabelId, label: Label, now: Moment) -> Update? {
   confirmed = label.confirmed.map(shown => @picture_of(id, shown))
   Update {
     picture: price.picture,
-    transfer: transfer.cheapest(confirmed, @picture_of(id, price)),
+    transfer: transfer.cheapest(confirmed, @picture_of(id, price), report),
     starts_in: starts.map(later => later - now),
   }
 }

@@ -20,15 +20,31 @@ pub table Form | code: u8 {
 pub type Transfer {
   pub readonly form: Form,
   pub readonly body: List<u8>,
-  pub readonly id: Fingerprint,  // of the body
+  pub readonly id: Fingerprint,
+}
+  claim @id == picture.fingerprint_of(@body)
+
+// What the label that sent this report has still to spend on the transfer. The refresh is left out,
+// since it costs the same whichever form brought the picture.
+fn Transfer.battery_cost(self, report: Report, panel: Panel) -> Int {
+  copied = if @form is :rectangles { panel.byte_count() } else { 0 }
+  @piece_count() * cost_per_piece
+    + @body.size * cost_per_byte_received
+    + copied * cost_per_byte_copied
+    - @cost_of_held_pieces(report)
 }
 
-// The refresh is left out, since it costs the same whichever form brought the picture.
-fn battery_cost(form: Form, size: Size, panel: Panel) -> Int {
-  copied = if form is :rectangles { panel.byte_count() } else { 0 }
-  size.ceil_div(piece_size) * cost_per_piece
-    + size * cost_per_byte_received
-    + copied * cost_per_byte_copied
+fn Transfer.cost_of_held_pieces(self, report: Report) -> Int {
+  claim result == 100 * spent_on(@body, report)
+
+  var cost = 0
+  for index in 0..@piece_count() {
+    if report.has_piece(@id, index) {
+      cost += cost_per_piece + @piece(index).size * cost_per_byte_received
+    }
+  }
+
+  cost
 }
 
 // The costs in NOTES.md, in tenths of a microjoule. These share nothing with `battery_cost`, so
@@ -73,31 +89,28 @@ pub spec fn Transfer.is_cheapest(
 }
 
 // `confirmed` is none if the server doesn't know what the label shows.
-pub fn cheapest(confirmed: Picture?, wanted: Picture) -> Transfer {
+pub fn cheapest(confirmed: Picture?, wanted: Picture, report: Report) -> Transfer {
   require if confirmed is some(from) { from.panel == wanted.panel }
 
   claim result.delivers(confirmed, wanted)
-  claim result.id == picture.fingerprint_of(result.body)
 
   // **Cost.** A partial update is never chosen when a full one costs less, nor the other way round.
-  claim every report: Report { result.is_cheapest(confirmed, wanted, report) }
+  claim result.is_cheapest(confirmed, wanted, report)
 
   // There's always something to send, unless the picture is the same.
   claim result.body.size > 0 or confirmed == wanted
 
-  // Whatever the costs are, a partial update never keeps the radio on for longer than a full one.
-  claim if result.form is :rectangles { result.body.size < wanted.bytes.size }
-
-  if confirmed is some(from) {
-    body = patch.between(from, wanted)
-    proof patch.empty_patch_changes_nothing(body, from, wanted)
-    full_cost = battery_cost(:full_image, wanted.bytes.size, wanted.panel)
-    if battery_cost(:rectangles, body.size, wanted.panel) < full_cost {
-      return Transfer(:rectangles, body)
-    }
+  // Whatever the costs are, a partial update is only begun if it's shorter than a full one.
+  claim if result.form is :rectangles and report.transfer != result.id {
+    result.body.size < wanted.bytes.size
   }
 
-  Transfer(:full_image, wanted.bytes)
+  image = Transfer(:full_image, wanted.bytes)
+  from = confirmed else return image
+  partial = Transfer(:rectangles, patch.between(from, wanted))
+  proof patch.empty_patch_changes_nothing(partial.body, from, wanted)
+  image_cost_left = image.battery_cost(report, wanted.panel)
+  if partial.battery_cost(report, wanted.panel) < image_cost_left { partial } else { image }
 }
 
 fn Transfer.new(form: Form, take body: List<u8>) -> Transfer {

@@ -1,10 +1,13 @@
 import ./drawing { Block, usual_panel, with_blocks }
+import ./reports { holds_nothing }
 
 fn with_black_rows(count: Int) -> Picture {
   with_blocks(usual_panel, [Block { x: 0, y: 0, width: 296, height: count }])
 }
 
-fn to_blacken(rows: Int) -> Transfer { cheapest(with_black_rows(0), with_black_rows(rows)) }
+fn to_blacken(rows: Int, label: Report = holds_nothing) -> Transfer {
+  cheapest(with_black_rows(0), with_black_rows(rows), label)
+}
 
 test "a small change is sent as rectangles" {
   transfer = to_blacken(3)
@@ -14,7 +17,7 @@ test "a small change is sent as rectangles" {
 }
 
 test "a label whose picture isn't known gets a full image" {
-  transfer = cheapest(none, with_black_rows(3))
+  transfer = cheapest(none, with_black_rows(3), holds_nothing)
   expect transfer.form == :full_image
   expect transfer.piece_count() == 50
 }
@@ -34,8 +37,27 @@ test "the choice turns at the right size on every kind of panel, and a tie goes 
   panel = Panel { width, height }
   for (count, form) in [(rows, Form.rectangles), (rows + 1, Form.full_image)] {
     wanted = with_blocks(panel, [Block { x: 0, y: 0, width, height: count }])
-    expect cheapest(with_blocks(panel, []), wanted).form == form
+    expect cheapest(with_blocks(panel, []), wanted, holds_nothing).form == form
   }
+}
+
+// A patch of 3 rows costs 1,012 microjoules. The image's last three pieces cost 898, and its last
+// four cost 1,240.
+test "the pieces that a label holds cost nothing more" {
+  image = cheapest(none, with_black_rows(3), holds_nothing)
+  lacks_four = Report { ..holds_nothing, transfer: image.id, first_missing: 46 }
+  expect to_blacken(3, lacks_four).form == :rectangles
+  expect to_blacken(3, Report { ..lacks_four, first_missing: 47 }) == image
+  expect to_blacken(3, Report { ..lacks_four, later_pieces: 0b10 }) == image
+}
+
+test "pieces of another transfer, or past the end of this one, save nothing" {
+  image = cheapest(none, with_black_rows(3), holds_nothing)
+  label = each(
+    Report { ..holds_nothing, transfer: Fingerprint(7), first_missing: 50 },
+    Report { ..holds_nothing, transfer: image.id, first_missing: 46, later_pieces: 0xfff8 },
+  )
+  expect to_blacken(3, label) == to_blacken(3)
 }
 
 test "a transfer has the same id each time that it's planned, and no other has it" {
