@@ -1,5 +1,6 @@
 #!/usr/bin/env python3
-"""Runs the built server with hundreds of labels, and with the largest picture, on real sockets.
+"""Runs the built server on real sockets: with hundreds of labels, with the largest picture, and
+with its memory full.
 
 The test runner sets PROGRAM and PORT.
 """
@@ -18,16 +19,17 @@ from label import Label, PIECE, SLEEP
 
 PORT = int(os.environ["PORT"])
 TOKEN = "0123456789abcdefghij"
+LONGEST_NAME = "9" * 64
 rng = random.Random(1)
 
 
 @contextlib.contextmanager
-def server():
+def server(folder="data", **settings):
     """Starts the server, and yields it and a signed-in connection."""
     address = f"127.0.0.1:{PORT}"
     process = subprocess.Popen(
-        [os.environ["PROGRAM"], "--radio", address, "--staff", address, "--data", "data"],
-        env={**os.environ, "TOKENS": f"ann:{TOKEN}"}, stdout=subprocess.PIPE)
+        [os.environ["PROGRAM"], "--radio", address, "--staff", address, "--data", folder],
+        env={**os.environ, "TOKENS": f"ann:{TOKEN}", **settings}, stdout=subprocess.PIPE)
     try:
         assert process.stdout.readline().startswith(b"listening")
         staff = socket.create_connection(("127.0.0.1", PORT), timeout=30).makefile("rw")
@@ -53,9 +55,13 @@ def add(staff, number, width, height, room):
     return Label(PORT, number, width, height, key, room)
 
 
-def set_picture(staff, label, pixels):
-    file = f"P4 {label.width} {label.height}\n".encode() + pixels
-    assert command(staff, f"SET {label.number} 1.99 {base64.b64encode(file).decode()}") == "OK"
+def offer_picture(staff, label, pixels, start=""):
+    file = base64.b64encode(f"P4 {label.width} {label.height}\n".encode() + pixels).decode()
+    return command(staff, f"SET {label.number} {LONGEST_NAME} {file} {start}")
+
+
+def set_picture(staff, label, pixels, start=""):
+    assert offer_picture(staff, label, pixels, start) == "OK"
 
 
 def wake(wanted):
@@ -120,3 +126,25 @@ with server() as (process, staff):
     assert command(staff, "SET 1 1.99 " + "A" * (256 << 10)) == "ERR too_long"
     process.terminate()
     assert process.wait(30) == 0
+
+
+# Staff put 800 labels on sale, and then fill the memory with later prices. The sale's prices still
+# have to be shown, and listed until they are.
+for label in wanted:
+    label.socket.close()
+
+with server("full", STET_MEMORY="80M") as (_, staff):
+    labels = [add(staff, n, 296, 128, room=8) for n in range(800)]
+    update(staff, {label: label.screen for label in labels})
+    wanted = {label: speckled(label.screen, 1) for label in labels}
+    for label, pixels in wanted.items():
+        set_picture(staff, label, pixels)
+        set_picture(staff, label, label.screen, "8999-01-01T00:00:00Z")
+
+    replies = {
+        offer_picture(staff, label, rng.randbytes(len(label.screen)), f"{year}-01-01T00:00:00Z")
+        for year in range(9000, 9015) for label in labels}
+    wake(wanted)
+    assert len(stale(staff)) == len(labels)
+    finish(staff, wanted)
+    assert replies == {"OK", "ERR full"}
