@@ -2,17 +2,23 @@
 import codec
 import cores
 import time
+import server/config
 import server/rules
+import server/saved_state
 import ./label { LabelId, RadioKey }
 import ./listing
 import ./pbm
 import ./picture { Panel, Picture, Side }
 import ./rejection { Rejection }
 import ./schedule { PriceName }
-import ./state { database }
+import ./state { State, database }
 
 // Returns the reply.
 pub fn run(line: [u8]) -> Text {
+  // Labels and pictures each have one way in, which checks that there's memory to spare.
+  claim never uses State.add_label except [add]
+  claim never uses State.set_price except [set]
+
   text = line.utf8() else fail Rejection.unknown
   match text.words().list() {
     ["ADD", id, width, height, key] => add(parse_id(id), parse_panel(width, height), parse_key(key))
@@ -30,6 +36,10 @@ pub fn run(line: [u8]) -> Text {
 }
 
 fn add(id: LabelId, panel: Panel, key: RadioKey) -> Text {
+  claim before saved_state.Database<State>.change<()>(_, _, _) {
+    last config.has_memory_for_growth(_) returned true
+  }
+
   database.change(rules.no_caller(), (state, _) => state.add_label(id, panel, key))
   "OK"
 }
@@ -45,6 +55,10 @@ fn forget(id: LabelId) -> Text {
 }
 
 fn set(id: LabelId, name: PriceName, wanted: Picture, starts: Moment?) -> Text {
+  claim before saved_state.Database<State>.change<()>(_, _, _) {
+    last config.has_memory_for_growth(_) returned true
+  }
+
   database.change(rules.no_caller(), (state, tx) => {
     state.set_price(id, name, wanted, starts, tx.now)
   })
