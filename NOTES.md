@@ -30,3 +30,4 @@
 - A removed label keeps its picture, and gets no replies. If it's added again with the same key, its count of wakings carries on, however long it was away. With a new key, it starts again. Those counts are kept for good, and don't use up the room for labels.
 - While the server can't save, labels get no replies and keep their pictures.
 - There's room for 50,000 labels, with 16 upcoming prices each. A price's name may take 64 bytes.
+- ADD and SET get `full` once the data, with 4 KiB more for each label, takes 70% of the memory limit. The rest is for showing the prices that were accepted, and for one listing at a time.

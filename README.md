@@ -7,7 +7,7 @@ A UDP server for battery-powered electronic paper labels. When a label wakes, th
     stet build
     TOKENS=ann:0123456789abcdefghij tmp/main --radio 127.0.0.1:7000 --staff 127.0.0.1:7001 --data data
 
-`TOKENS` has a `name:token` pair for each member of staff, with commas between them. `--quiet-from 2 --quiet-until 5` are the local hours in which labels may flash to clear ghosting. The staff's port isn't encrypted, so keep it on this machine or behind a tunnel.
+`TOKENS` has a `name:token` pair for each member of staff, with commas between them. `--quiet-from 2 --quiet-until 5` are the local hours in which labels may flash to clear ghosting. The staff's port isn't encrypted, so keep it on this machine or behind a tunnel. The pictures are kept in memory, and `STET_MEMORY=2G` sets its limit, which is otherwise the container's or the machine's.
 
 In another bash shell, add a label, give it a price, and play the label's part:
 
@@ -56,7 +56,8 @@ A label is `current`, `stale` or `unpriced`, and then `ok`, `silent` (not heard 
 **For staff:**
 - **STALE finds every label with a price that has started,** unless its latest report was of that picture and it hasn't since been told to show another. A label that reports its current price's picture, and the right size, comes off the list. Sorting the list and writing it out are only tested.
 - **Setting a price keeps the other upcoming ones,** in order, apart from one with the same start. Canceling drops just those that haven't started. The latest price to have started is the current one.
-- **Adding, removing, setting and canceling succeed exactly when they're valid.** Neither they nor a waking change any other label. Which error a refusal gives is only tested.
+- **Adding, removing, setting and canceling succeed exactly when they're valid,** unless memory is short or the save fails. Neither they nor a waking change any other label. Which error a refusal gives is only tested.
+- **Adding and setting first check that there's memory to spare.** That it's enough for wakings and a listing is only tested.
 - **Every change keeps just the pictures that the labels need,** each of the right size and under its own fingerprint. The proofs about transfers rest on this. It isn't checked of data that's loaded, but a save does check that each label it changes has its pictures.
 
 **Who may do what:**
@@ -65,4 +66,4 @@ A label is `current`, `stale` or `unpriced`, and then `ok`, `silent` (not heard 
 
 **Where the proofs stop.** Pictures and transfers are told apart by 64 bits of SHA-256, and nothing proves that two never share those. The proofs trust the store, and don't rule out a panic, which would leave one waking or command unanswered.
 
-The rest is only tested. That includes the packets' bytes, reading commands, settings and PBM files, and passing the right time to the proved code. The tests also run three labels over a link that loses, repeats and reorders packets, while their batteries change and staff remove them and add them again. They crash the server as it saves, and drive the built program with 500 labels and with the largest picture.
+The rest is only tested. That includes the packets' bytes, reading commands, settings and PBM files, and passing the right time to the proved code. The tests also run three labels over a link that loses, repeats and reorders packets, while their batteries change and staff remove them and add them again. They crash the server as it saves, and drive the built program with 500 labels, with the largest picture and with its memory full.

@@ -13,6 +13,9 @@ import ./rejection { Rejection }
 import ./schedule { PriceName }
 import ./state { State, database }
 
+// This is kept free for what wakings add to a label's row, and for its part of a listing.
+const spare_bytes_per_label = 4096
+
 // Returns the reply.
 pub fn run(line: [u8]) -> Text {
   // Labels and pictures each have one way in, which checks that there's memory to spare.
@@ -40,6 +43,7 @@ fn add(id: LabelId, panel: Panel, key: RadioKey) -> Text {
     last config.has_memory_for_growth(_) returned true
   }
 
+  check_memory()
   database.change(rules.no_caller(), (state, _) => state.add_label(id, panel, key))
   "OK"
 }
@@ -59,6 +63,7 @@ fn set(id: LabelId, name: PriceName, wanted: Picture, starts: Moment?) -> Text {
     last config.has_memory_for_growth(_) returned true
   }
 
+  check_memory()
   database.change(rules.no_caller(), (state, tx) => {
     state.set_price(id, name, wanted, starts, tx.now)
   })
@@ -69,6 +74,12 @@ fn set(id: LabelId, name: PriceName, wanted: Picture, starts: Moment?) -> Text {
 fn cancel(id: LabelId) -> Text {
   database.change(rules.no_caller(), (state, tx) => state.cancel_upcoming(id, tx.now))
   "OK"
+}
+
+// Staff are refused before the store is full, since a full one would refuse wakings too.
+fn check_memory() {
+  spare_bytes = database.state().labels.size() * spare_bytes_per_label
+  if not config.has_memory_for_growth(spare_bytes) { fail Rejection.full }
 }
 
 // Labels are answered while a long list is being made.

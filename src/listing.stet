@@ -26,7 +26,10 @@ pub fn all_labels(state: State, now: Moment) -> List<Entry> {
       and listed.label.schedule.current == saved.schedule.price_at(now)
   }
 
-  state.labels.all().to_list().map(((id, label)) => entry(id, label, now))
+  // A listing holds just one copy of each label, since that's all that memory is kept free for.
+  var entries = List<Entry>()
+  for (id, label) in take state.labels.all().to_list() { entries.push(entry(id, label, now)) }
+  entries
 }
 
 // The label whose price started longest ago comes first.
@@ -46,8 +49,10 @@ pub fn stale_labels(state: State, now: Moment) -> List<Entry> {
     }
   }
 
-  stale = all_labels(state, now).filter(it => it.label.is_stale())
-  stale.sorted_by(it => it.label.schedule.current?.starts else panic("a stale label has a price"))
+  var stale = all_labels(state, now)
+  stale.retain(it => it.label.is_stale())
+  stale.sort_by(it => it.label.schedule.current?.starts else panic("a stale label has a price"))
+  stale
 }
 
 pub fn format(entries: [Entry], now: Moment) -> Text { reply(entries.map(it => it.line(now))) }

@@ -6,5 +6,5 @@ pub type Rejection =
   | missing  // No label has that id.
   | size     // The picture isn't the size of the label's screen.
   | past     // The time for a price to start has gone by.
-  | full     // There's no room for another label, or for another upcoming price on this one.
+  | full     // There are too many labels, or upcoming prices on this one, or memory is short.
   | busy     // The server can't make the list just now.
