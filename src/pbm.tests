@@ -5,6 +5,11 @@ test "a header may have comments, and the pixels may look like white space" {
     == Picture { panel: Panel { width: 8, height: 2 }, bytes: [' ', '\n'] }
 }
 
+test "a comment may end with a carriage return" {
+  expect parse(file("P4\r# made by hand\r8 1\r", [0xf0]))
+    == Picture { panel: Panel { width: 8, height: 1 }, bytes: [0xf0] }
+}
+
 test "the bits that pad each row are cleared" {
   expect parse(file("P4 11 2\n", [0xff, 0xff, 0x01, 0x3f]))
     == Picture { panel: Panel { width: 11, height: 2 }, bytes: [0xff, 0xe0, 0x01, 0x20] }
