@@ -10,6 +10,16 @@ test "a comment may end with a carriage return" {
     == Picture { panel: Panel { width: 8, height: 1 }, bytes: [0xf0] }
 }
 
+const separators: List<Text> = [
+  " ", "\t", "\n", "\r", "\r\n", "# 7\n", "# 7\r", "# 7\r\n", " #\r#\n ",
+]
+
+test "the picture is the same however the header's fields are separated" {
+  header = "P4{each(separators)}8{each(separators)}3{each(" ", "\t", "\n", "\r")}"
+  expect parse(file(header, ['\n', '#', '\r']))
+    == Picture { panel: Panel { width: 8, height: 3 }, bytes: ['\n', '#', '\r'] }
+}
+
 test "the bits that pad each row are cleared" {
   expect parse(file("P4 11 2\n", [0xff, 0xff, 0x01, 0x3f]))
     == Picture { panel: Panel { width: 11, height: 2 }, bytes: [0xff, 0xe0, 0x01, 0x20] }
