@@ -2,6 +2,7 @@
 import ./picture { Panel, Picture, Side }
 
 const digits = ascii_set("0123456789")
+const line_ends = ascii_set("\r\n")
 
 pub fn parse(file: [u8]) -> Picture? {
   (width, after_width) = try read_side(try file.strip_prefix("P4"))
@@ -25,7 +26,7 @@ pub fn parse(file: [u8]) -> Picture? {
 // Skips white space and comments, and returns the number after them and the rest of the input.
 fn read_side(input: [u8]) -> (Side, [u8])? {
   var rest = input.trim_start()
-  while rest.starts_with("#") { rest = rest[rest.find_or_end('\n')..].trim_start() }
+  while rest.starts_with("#") { rest = rest[(try rest.find_in(line_ends))..].trim_start() }
 
   end = rest.skip(0, digits)
   (try Side.of(try rest[..end].parse_digits(10)), rest[end..])
