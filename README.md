@@ -50,7 +50,8 @@ A label is `current`, `stale` or `unpriced`, and then `ok`, `silent` (not heard 
 - **That transfer gives exactly the price's picture.** It's the full image, or rectangles that turn the picture which the label reported into it, pixel for pixel.
 - **A label with an old price always gets a piece or a SHOW,** if it's the right size and has the battery. The pieces are true pieces of that transfer, beginning with the first that it lacks, and as many as it can take. That the transfer then ends, over a bad link, is only tested.
 - **A partial update is never chosen when a full one costs less,** nor the other way round, by the costs in NOTES.md. The rectangles may not be the cheapest possible.
-- **There are never more than eight quick refreshes in a row,** and a label is only cleaned in the quiet hours. One that's due for cleaning and has no price to collect gets it. Turning the time into a local hour is only tested.
+- **There are never more than eight quick refreshes in a row,** and a label is only cleaned in the quiet hours. One that's due for cleaning and has nothing left to collect gets it, unless its next picture is due within a minute. Turning the time into a local hour is only tested.
+- **A label that has collected a price isn't told to sleep a second past its start,** if it has the battery to show it.
 - **A WAKE counts only if it's newer than the last one heard,** even if the label has been removed and added again with the same key. FORGET sets that aside on purpose.
 
 **For staff:**

@@ -58,12 +58,15 @@ pub fn State.new() -> State { State {} }
 
 pub fn State.label(self, id: LabelId) -> Label { @labels.get(id) else fail Rejection.missing }
 
-// Whether every label but this one has the row, the pictures and the counts that it had.
+// Whether every label but this one has the row and the pictures that it had. The only saved count
+// that may differ is the one for the key that this label had.
 spec fn State.differs_only_for(self, before: State, id: LabelId) -> Bool {
   @labels.differs_only_at(before.labels, id) and every other: LabelId, name: Fingerprint {
-    other == id
-      or (@pictures.row((other, name)) == before.pictures.row((other, name))
-        and @counts.row((other, name)) == before.counts.row((other, name)))
+    is_its_key = other == id
+      and before.labels.row(id) is some(owner)
+      and name == picture.fingerprint_of(owner.key)
+    (other == id or @pictures.row((other, name)) == before.pictures.row((other, name)))
+      and (is_its_key or @counts.row((other, name)) == before.counts.row((other, name)))
   }
 }
 
@@ -259,11 +262,16 @@ pub fn State.answer(
       and report.ghosts >= 3
       and before.recognizes(report, now)
       and report.millivolts >= 2400
-    if before.price_to_send(report, now) is none {
-      (order is :clean) == is_due
-    } else {
-      is_due or order is not :clean
+    match before.price_to_send(report, now) {
+      none => (order is :clean) == is_due
+      some(price) => order is :receive(..) | :show(..)
+        or (order is :clean) == (is_due and price.starts - now >= 60s)
     }
+  }
+
+  // A label that has collected a price wakes within a second of its start.
+  claim if result is some(:sleep(seconds)) and known is some(before) and report.millivolts >= 2400 {
+    if before.price_to_send(report, now) is some(price) { 1s * (seconds - 1) < price.starts - now }
   }
 
   var label = try @labels.get(id)
