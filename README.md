@@ -47,7 +47,7 @@ A label is `current`, `stale` or `unpriced`, and then `ok`, `silent` (not heard 
 ## What's proved
 **At each waking,** going by what the label reports:
 - **A label is told to show a picture exactly when** it doesn't show its current price, is the size it was added with, has at least 2.4 V, and reports every piece of the transfer for that price.
-- **That transfer gives exactly the price's picture.** It's the full image, or rectangles that turn the picture which the label reported into it, pixel for pixel.
+- **That transfer gives exactly the price's picture.** It's the full image, or rectangles that turn the picture which the label reported into it, pixel for pixel, and paint nothing past its edges.
 - **A label with an old price always gets a piece or a SHOW,** if it's the right size and has the battery. The pieces are true pieces of that transfer, beginning with the first that it lacks, and as many as it can take. That the transfer then ends, over a bad link, is only tested.
 - **A partial update is never chosen when a full one costs less,** nor the other way round, by the costs in NOTES.md. The rectangles may not be the cheapest possible.
 - **There are never more than eight quick refreshes in a row,** and a label is only cleaned in the quiet hours. One that's due for cleaning and has nothing left to collect gets it, unless its next picture is due within a minute. Turning the time into a local hour is only tested.

@@ -37,6 +37,12 @@ pub fn between(from: Picture, to: Picture) -> List<u8> {
   // **Pixel for pixel.** Applying the rectangles reproduces the wanted picture.
   claim reproduces(result, from, to)
 
+  // Nothing is painted past an edge, where a label would write it into the next row or beyond.
+  claim every column: Int, row: Int, before: u8 {
+    is_inside = 0 <= column < to.panel.columns() and 0 <= row < to.panel.height
+    is_inside or byte_after(result, column, row, before) == before
+  }
+
   encode(Change { from, to }.rectangles(), to)
 }
 
