@@ -1,8 +1,9 @@
 # Notes
 
 ## Open questions
-- **Can a real label be given a new key?** That's the safe way to recover one that has lost its count of wakings. In case it can't, FORGET drops the server's count too. A recording of one of its old WAKEs would then be believed, which could break rules 1, 2 and 6. If labels can take a new key, FORGET should go.
-- **Is a label with no price stale?** Taken as no, since there's nothing that it should show. So one that's removed, or added again and not yet priced, may still show an old price without being on the list. LIST calls the second `unpriced`.
+- **Can a real label be given a new key?** That's the safe way to recover one that has lost its count of wakings. In case it can't, FORGET drops the server's count too. A recording of one of its old WAKEs would then be believed, which could break rules 1, 2 and 6, and the real label would be ignored until its count caught up. If labels can take a new key, FORGET should go.
+- **Is a label with no price stale?** Taken as no, since there's nothing that it should show. So one that's removed, or added again and not yet priced, may still show an old price without being on the list. LIST calls the second `unpriced`. STALE could list those too, but would then have every spare label.
+- **Are any labels over 1,024 pixels on a side?** Taken as no. One that's added with a smaller size gets no replies, and is listed as `silent` and not `wrong_size`.
 - **What is "a safe time to show it"?** Taken as: the label has every piece, the price has started, and the battery can finish a refresh. A new price never waits for the store to close. Only a refresh that just clears ghosting does.
 - **What do real labels spend?** SPEC.md names no hardware, so the protocol, the battery costs, the lowest safe voltage and the ghosting limits are this program's own. They need checking against a real label.
 - **Does "a full update" mean a full image, or a full refresh too?** Taken as the image. The refresh is chosen separately, by ghosting, so it costs the same however the picture was sent.
@@ -19,15 +20,15 @@
 ## Other rules
 - Pictures are black and white. Staff draw them, and the server doesn't check that one says the price it's listed under.
 - A transfer costs 150 µJ a piece and 2 µJ a byte. Rectangles also cost 0.1 µJ for each byte of the picture, which the label has to copy. Pieces that the label already holds cost nothing more. A tie goes to the full image.
-- A label whose picture the server doesn't know gets a full image and a full refresh.
+- A label whose picture the server doesn't know gets a full image and a full refresh. It knows the current price's, the one last confirmed and the one last told, but not an upcoming price's.
 - A label under 2.4 V gets no pieces or cleaning either, and one of the wrong size gets no picture.
 - An idle label sleeps for 60 seconds, so a new price may take that long to begin arriving.
-- By day, a change gets a full refresh after eight quick ones. In the quiet hours it gets one after two, and a label with three or more is cleaned unless a price starts within the minute. If the quiet hours start and end at the same hour, there are none.
+- By day, a change gets a full refresh after eight quick ones. In the quiet hours it gets one after two, and a label with three or more is cleaned unless a different picture is due within the minute. If the quiet hours start and end at the same hour, there are none.
 - Only a label's next different picture is sent ahead of time. If several prices start while it's away, it skips to the latest.
 - A SHOW that's already on its way can't be called back. If the price changes just then, the label shows the earlier one whole, and is stale until it catches up.
 - Setting a price now leaves the upcoming ones in place. An upcoming price replaces one with the same start, and a start that has passed is refused.
 - A price that the server has saved as current stays so if the clock is set back.
-- A removed label keeps its picture, and gets no replies. If it's added again with the same key, its count of wakings carries on, however long it was away. With a new key, it starts again. Those counts are kept for good, and don't use up the room for labels.
+- A removed label keeps its picture, and gets no replies. If it's added again with the same key, its count of wakings carries on, however long it was away. With a new key, it starts again. Those counts are kept for good, and don't count toward the 50,000 labels. FORGET only works on a label that's there, so a removed one has to be added first.
 - While the server can't save, labels get no replies and keep their pictures.
 - There's room for 50,000 labels, with 16 upcoming prices each. A price's name may take 64 bytes.
 - ADD and SET get `full` once the data, with 4 KiB more for each label, takes 70% of the memory limit. The rest is for showing the prices that were accepted, and for one listing at a time.

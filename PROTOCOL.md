@@ -16,7 +16,7 @@ A label sends one WAKE datagram, and listens briefly. The server replies with a 
 | kind | 1 | Always 1 |
 | label | 4 | Its id |
 | waking | 4 | At least 1, and higher than in any earlier WAKE, even after a new battery |
-| width, height | 2 + 2 | Of its screen, in pixels |
+| width, height | 2 + 2 | Of its screen, in pixels, from 1 to 1,024 |
 | showing | 8 | The fingerprint of the picture on its screen, or 0 if it isn't sure |
 | transfer | 8 | The id of the transfer that it's collecting, or 0 |
 | first missing | 2 | The lowest number of a piece that it doesn't have |
