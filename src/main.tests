@@ -52,12 +52,14 @@ fn command(line: Str, connection: Str = "staff") -> Text {
   reply
 }
 
+fn is_time(field: Str) -> Bool { field.starts_with("since=") or field.starts_with("heard=") }
+
 // Returns the lines of a listing, without their times.
 fn listed(line: Str) -> List<Text> {
   reply = command(line)
   lines = reply.lines()
   expect lines[0] == "OK {lines.size - 1}"
-  lines[1..].map(it => it.cut_text(" since=").0)
+  lines[1..].map(it => it.split(' ').filter(field => not is_time(field)).join(" "))
 }
 
 // Each price's picture is a block with that many rows.
@@ -252,6 +254,25 @@ fn add_again(price: Int, removal: Str = "REMOVE") {
   set_price(1, price)
 }
 
+test "a label that's added again is on the stale list until it confirms a new price" {
+  with_server(() => {
+    var device = showing(10, id: 17)
+    expect command("REMOVE 17") == "OK"
+    expect command("ADD 17 296 128 {key}") == "OK"
+    expect listed("STALE") == ["17 unpriced silent"]
+    expect wake(edit device) == ["sleep 60"] and device.screen == pixels(10)
+    expect listed("STALE") == ["17 unpriced ok"]
+    start([])
+    expect listed("STALE") == ["17 unpriced ok"]
+
+    set_price(17, 20)
+    expect listed("STALE") == ["17 stale ok wants=20"]
+    expect download(edit device) == "show image"
+    expect listed("STALE") == ["17 stale ok told=20 wants=20"]
+    expect wake(edit device) == ["sleep 60"] and listed("STALE").is_empty()
+  })
+}
+
 test "an old WAKE can't take a label that's added again off the stale list" {
   with_server(() => {
     var device = showing(10)
@@ -443,10 +464,8 @@ test "a price starts on time for the label and for each command, though the labe
 
 // ## Secrets
 
-// The simulated network's delays differ from run to run, even with the same key.
-fn is_time(field: Str) -> Bool { field.starts_with("since=") or field.starts_with("heard=") }
-
-// Returns all that the staff are told, and the log, in a shop whose label has this key.
+// Returns all that the staff are told, and the log, in a shop whose label has this key. Times are
+// left out, since the simulated network's delays differ from run to run.
 fn seen_with_key(secret: Str) -> List<Text> {
   var seen = List<Text>()
   with_server(() => {
