@@ -39,13 +39,13 @@ pub fn stale_labels(state: State, now: Moment) -> List<Entry> {
     result.any(listed => listed.id == id) == (state.labels.row(id)?.is_stale_at(now) == true)
   }
 
-  // **Old prices.** A label with a price is only left off if its own latest report was of that
+  // **Old prices.** A label is only left off if its own latest report was of its current price's
   // picture, and it hasn't since been told to show another.
   claim every id: LabelId {
-    if state.labels.row(id) is some(saved) and saved.schedule.price_at(now) is some(price) {
-      result.any(listed => listed.id == id)
-        or (saved.last_waking?.report.showing == price.picture
-          and (saved.told is none or saved.told?.picture == price.picture))
+    if state.labels.row(id) is some(saved) and not result.any(listed => listed.id == id) {
+      saved.schedule.price_at(now) is some(price)
+        and saved.last_waking?.report.showing == price.picture
+        and (saved.told is none or saved.told?.picture == price.picture)
     }
   }
 

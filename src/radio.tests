@@ -85,7 +85,7 @@ fn Shelf.deliver_wake(edit self, edit server: Server, wake: SentWake) -> List<Se
   @last_heard = wake.waking
   wanted = @wanted(server.now)
   is_behind = wanted is not none and wake.screen != wanted
-  expect server.stale_ids().has(@device.id) == is_behind
+  expect server.stale_ids().has(@device.id) == (wake.screen != wanted)
   match replies[0][0] {
     2 => expect wake.millivolts >= 2400 and replies.size <= @device.room
     3 => expect wake.millivolts >= 2400 and is_behind
@@ -181,7 +181,7 @@ test "a label only ever changes to the wanted price, is listed until then, and g
       is_listed = stale.has(shelf.device.id)
       match shelf.wanted(server.now) {
         some(wanted) => expect is_listed or shelf.device.screen == wanted
-        none => expect not is_listed
+        none => expect is_listed == shelf.is_added
       }
     }
   }
@@ -194,5 +194,6 @@ test "a label only ever changes to the wanted price, is listed until then, and g
     expect shelf.device.screen == expected
   }
 
-  expect server.stale_ids().is_empty()
+  unpriced = shelves.filter(shelf => shelf.is_added and shelf.wanted(server.now) is none)
+  expect server.stale_ids() == unpriced.map(shelf => shelf.device.id)
 }
