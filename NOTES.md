@@ -2,7 +2,6 @@
 
 ## Open questions
 - **Can a real label be given a new key?** That's the safe way to recover one that has lost its count of wakings. In case it can't, FORGET drops the server's count too. A recording of one of its old WAKEs would then be believed, which could break rules 1, 2 and 6, and the real label would be ignored until its count caught up. If labels can take a new key, FORGET should go.
-- **Is a label with no price stale?** Taken as no, since there's nothing that it should show. So one that's removed, or added again and not yet priced, may still show an old price without being on the list. LIST calls the second `unpriced`. STALE could list those too, but would then have every spare label.
 - **Are any labels over 1,024 pixels on a side?** Taken as no. One that's added with a smaller size gets no replies, and is listed as `silent` and not `wrong_size`.
 - **What is "a safe time to show it"?** Taken as: the label has every piece, the price has started, and the battery can finish a refresh. A new price never waits for the store to close. Only a refresh that just clears ghosting does.
 - **What do real labels spend?** SPEC.md names no hardware, so the protocol, the battery costs, the lowest safe voltage and the ghosting limits are this program's own. They need checking against a real label.
@@ -14,7 +13,7 @@
 3. Applying the rectangles reproduces the wanted picture, pixel for pixel.
 4. A partial update is never chosen when a full one costs less.
 5. A price is never shown before it starts, or on a battery too weak to finish drawing it.
-6. A label that may be showing an old price is always on the list of stale labels.
+6. A label that the server has is off STALE only if its own latest report was of its current price's picture, and it hasn't since been told to show another. A removed label has left the shelf, and is in no listing.
 7. Ghosting never builds up past its limit, and a label flashes just to clear it only in the quiet hours.
 
 ## Other rules

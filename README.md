@@ -30,17 +30,19 @@ Each is one line, over TCP. The reply is `OK`, or `ERR` and a word. A listing is
 |-|-|
 | `AUTH token` | Signs in. It has to come first. |
 | `ADD id width height key` | Adds a label. Its id is a 32-bit number, each side is up to 1,024 pixels, and its key is 32 hex digits. |
-| `REMOVE id` | Removes a label and its prices. Its count of wakings is kept, in case it's added again. |
+| `REMOVE id` | Removes a label and its prices, so that it's in no listing. Its count of wakings is kept, in case it's added again. |
 | `FORGET id` | Removes a label and its count too. Use it only for one that has lost its own count, and then add it again. |
 | `SET id price picture [start]` | Sets a price, now or from an RFC 3339 time. `price` is a word for listings, and `picture` is a binary PBM file in base64. |
 | `CANCEL id` | Drops the label's prices that haven't started. |
-| `STALE` | Lists the labels that may not show their current price, with the earliest `since` first. |
+| `STALE` | Lists the labels that may show a wrong price. The `stale` ones come first, from the earliest `since`, and then the `unpriced` ones, from the lowest id. |
 | `LIST` | Lists every label. |
 | `STATUS id` | Lists one label, and then its upcoming prices. |
 
     17 stale low_battery shows=1.99 wants=1.49 since=2027-01-07T08:00:00.000Z heard=2027-01-07T09:14:02.113Z
 
 A label is `current`, `stale` or `unpriced`, and then `ok`, `silent` (not heard for ten minutes), `wrong_size` (not the size it was added with) or `low_battery`. `shows` is left out if its picture isn't known, and `told` is a price that it was told to show but hasn't confirmed.
+
+An `unpriced` label has no price that has started, so it may still show an old one. Spare labels are on STALE for that reason. To take one off, set a blank picture as its price, under a name such as `spare`.
 
 [src/rejection.stet](src/rejection.stet) explains most errors. The others are `denied` for a bad token, `too_long` for a line over 256 KiB, and `down` for a write that may not have been saved.
 
@@ -55,7 +57,7 @@ A label is `current`, `stale` or `unpriced`, and then `ok`, `silent` (not heard 
 - **A WAKE counts only if it's newer than the last one heard,** even if the label has been removed and added again with the same key. FORGET sets that aside on purpose.
 
 **For staff:**
-- **STALE finds every label with a price that has started,** unless its latest report was of that picture and it hasn't since been told to show another. A label that reports its current price's picture, and the right size, comes off the list. Sorting the list and writing it out are only tested.
+- **STALE finds every label that the server has,** unless its latest report was of its current price's picture and it hasn't since been told to show another. A label that reports its current price's picture, and the right size, comes off the list. Sorting the list and writing it out are only tested.
 - **Setting a price keeps the other upcoming ones,** in order, apart from one with the same start. Canceling drops just those that haven't started. The latest price to have started is the current one.
 - **Adding, removing, setting and canceling succeed exactly when they're valid,** unless memory is short or the save fails. Neither they nor a waking change any other label. Which error a refusal gives is only tested.
 - **Adding and setting first check that there's memory to spare.** That it's enough for wakings and a listing is only tested.

@@ -154,7 +154,7 @@ pub spec fn Label.is_stale_at(self, now: Moment) -> Bool {
   not is_sure
 }
 
-// Whether it may be showing anything but its current price.
+// Whether it has a current price, and may be showing anything else.
 pub fn Label.is_stale(self) -> Bool {
   // **Old prices.** A label with a price is stale until it has said that it shows that picture, and
   // also while it may be obeying an order to show another.

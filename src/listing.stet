@@ -5,6 +5,7 @@ import ./state { State }
 
 const silent_after = 10m  // A label should have woken ten times by then.
 
+type Standing = current | stale | unpriced
 type Health = ok | silent | wrong_size | low_battery
 
 pub data Entry { id: LabelId, label: Label }
@@ -32,11 +33,14 @@ pub fn all_labels(state: State, now: Moment) -> List<Entry> {
   entries
 }
 
-// The label whose price started longest ago comes first.
+// The labels that may show a wrong price. The one whose price started longest ago comes first, and
+// the unpriced ones come last.
 pub fn stale_labels(state: State, now: Moment) -> List<Entry> {
-  // The list has every label that's stale at this moment, and no others.
+  // The list has every label that's stale or unpriced at this moment, and no others.
   claim every id: LabelId {
-    result.any(listed => listed.id == id) == (state.labels.row(id)?.is_stale_at(now) == true)
+    result.any(listed => listed.id == id)
+      == (state.labels.row(id) is some(saved)
+        and (saved.is_stale_at(now) or saved.schedule.price_at(now) is none))
   }
 
   // **Old prices.** A label is only left off if its own latest report was of its current price's
@@ -50,9 +54,18 @@ pub fn stale_labels(state: State, now: Moment) -> List<Entry> {
   }
 
   var stale = all_labels(state, now)
-  stale.retain(it => it.label.is_stale())
-  stale.sort_by(it => it.label.schedule.current?.starts else panic("a stale label has a price"))
+  stale.retain(it => it.standing() is not :current)
+  stale.sort_by(it => {
+    since = it.label.schedule.current?.starts
+    (since is none, since else now, it.id)
+  })
+
   stale
+}
+
+fn Entry.standing(self) -> Standing {
+  if @label.schedule.current is none { return :unpriced }
+  if @label.is_stale() { :stale } else { :current }
 }
 
 pub fn format(entries: [Entry], now: Moment) -> Text { reply(entries.map(it => it.line(now))) }
@@ -69,15 +82,7 @@ fn reply(lines: [Text]) -> Text { (["OK {lines.size}"] + lines).join("\n") }
 // A field is left out if it has no value.
 fn Entry.line(self, now: Moment) -> Text {
   wanted = @label.schedule.current
-  standing = if @label.is_stale() {
-    "stale"
-  } else if wanted is none {
-    "unpriced"
-  } else {
-    "current"
-  }
-
-  var line = "{@id} {standing} {health(@label, now).name}"
+  var line = "{@id} {@standing().name} {health(@label, now).name}"
   if @label.confirmed is some(price) { line.add(" shows={price.name}") }
   if @label.told is some(price) { line.add(" told={price.name}") }
   if wanted is some(price) { line.add(" wants={price.name} since={price.starts}") }

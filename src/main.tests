@@ -419,8 +419,55 @@ test "stale labels are listed oldest first, with what holds them up" {
     expect wake(edit weak) == ["sleep 60"]
 
     (one, two) = ("1 stale low_battery shows=10 wants=30", "2 stale silent shows=10 wants=20")
-    expect listed("STALE") == [two, one]
+    expect listed("STALE") == [two, one, "3 unpriced silent"]
     expect listed("LIST") == [one, two, "3 unpriced silent"]
+  })
+}
+
+test "unpriced labels come after the stale ones, with the lowest id first" {
+  with_server(() => {
+    for id in [9, 3, 5, 7] { expect command("ADD {id} 296 128 {key}") == "OK" }
+    set_price(7, 10)
+    wait(1s)
+    set_price(5, 10)
+    stale: List<Text> = ["7 stale silent wants=10", "5 stale silent wants=10"]
+    expect listed("STALE") == stale + ["3 unpriced silent", "9 unpriced silent"]
+
+    // That holds even if the clock is set back to before those prices started.
+    move_clock(-1h)
+    for id in [4_294_967_295, 256, 10] { expect command("ADD {id} 8 8 {key}") == "OK" }
+    unpriced = [3, 9, 10, 256, 4_294_967_295].map(id => "{id} unpriced silent")
+    expect listed("STALE") == stale + unpriced
+  })
+}
+
+test "a label whose only price is upcoming is unpriced, and then stale until it confirms it" {
+  with_server(() => {
+    var device = Device { id: 4, room: 17 }
+    expect command("ADD 4 296 128 {key}") == "OK"
+    expect command("SET 4 10 {upload(10)} {server_time() + 5s}") == "OK"
+    expect download(edit device).starts_with("sleep") and device.pieces.size == 50
+    expect listed("STALE") == ["4 unpriced ok"]
+    wait(5s)
+    expect listed("STALE") == ["4 stale ok wants=10"]
+    expect wake(edit device) == ["show image"]
+    expect wake(edit device) == ["sleep 60"] and listed("STALE").is_empty()
+  })
+}
+
+test "a spare label comes off the stale list once it's blank, or removed" {
+  with_server(() => {
+    var device = Device { id: 6 }
+    white = List.filled(37 * 128, u8(0))
+    expect command("ADD 6 296 128 {key}") == "OK"
+    expect command("SET 6 spare {codec.base64(concat(["P4 296 128\n", white]))}") == "OK"
+    expect download(edit device) == "show image" and device.screen == white
+    expect wake(edit device) == ["sleep 60"] and listed("STALE").is_empty()
+
+    expect command("ADD 8 296 128 {key}") == "OK"
+    expect command("REMOVE 8") == "OK"
+    expect listed("STALE").is_empty()
+    expect listed("LIST") == ["6 current ok shows=spare wants=spare"]
   })
 }
 
