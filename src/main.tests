@@ -291,6 +291,23 @@ test "an old WAKE can't take a label that's added again off the stale list" {
   })
 }
 
+test "FORGET can't make the server believe a recorded WAKE" {
+  with_server(() => {
+    var device = showing(10, id: 17)
+    recording = device.wake()
+    expect transmit(17, recording).size == 1
+    set_price(17, 20)
+    expect download(edit device) == "show patch" and wake(edit device) == ["sleep 60"]
+
+    for line in ["FORGET 17", "REMOVE 17"] { _ = command(line) }
+    expect command("ADD 17 296 128 {key}") == "OK"
+    set_price(17, 10)
+    replies = transmit(17, recording)
+    expect listed("STALE") == ["17 stale silent wants=10"] and replies.is_empty()
+    expect download(edit device) == "show image" and device.screen == pixels(10)
+  })
+}
+
 test "a repeated WAKE gets no pieces that would displace those of a SHOW" {
   with_server(() => {
     var device = showing(10)
