@@ -32,6 +32,11 @@ pub State is saved_state.Stored {
     tx.guard_rule("every picture that a label needs is saved", has_pictures)
     if not tx.skips_proof {
       proved require if before.is_valid() { after.is_valid() }
+
+      // **Old WAKEs.** No change of any kind lowers a count, under any key that a label has had.
+      proved require every id: LabelId, key: Fingerprint {
+        after.last_answered(id, key) >= before.last_answered(id, key)
+      }
     }
   }
 }
@@ -47,6 +52,15 @@ spec fn State.is_valid(self) -> Bool {
         and saved.fingerprint() == name
       none => not (@labels.row(id) is some(owner) and owner.needs(name))
     }
+  }
+}
+
+// The number of the last waking that was answered for this id, under the key with this fingerprint.
+spec fn State.last_answered(self, id: LabelId, key: Fingerprint) -> u32 {
+  if @labels.row(id) is some(owner) and picture.fingerprint_of(owner.key) == key {
+    owner.count()
+  } else {
+    @counts.row((id, key)) else 0
   }
 }
 
@@ -207,6 +221,12 @@ pub fn State.answer(
     @labels.row(id) is some(after)
       and after.has_heard(before, report, now)
       and after.told == if order is :show(..) { after.schedule.current } else { none }
+  }
+
+  // **Old WAKEs.** An answer raises the count to the WAKE's number, so it's never answered again.
+  claim if result is not none and known is some(before) {
+    key = picture.fingerprint_of(before.key)
+    (old self).last_answered(id, key) < report.waking and @last_answered(id, key) == report.waking
   }
 
   // **A safe time.** A label is only told to show its current price, on a good battery.
