@@ -1,7 +1,6 @@
 # Notes
 
 ## Open questions
-- **Can a real label be given a new key?** That's the safe way to recover one that has lost its count of wakings. In case it can't, FORGET drops the server's count too. A recording of one of its old WAKEs would then be believed, which could break rules 1, 2 and 6, and the real label would be ignored until its count caught up. If labels can take a new key, FORGET should go.
 - **Are any labels over 1,024 pixels on a side?** Taken as no. One that's added with a smaller size gets no replies, and is listed as `silent` and not `wrong_size`.
 - **What is "a safe time to show it"?** Taken as: the label has every piece, the price has started, and the battery can finish a refresh. A new price never waits for the store to close. Only a refresh that just clears ghosting does.
 - **What do real labels spend?** SPEC.md names no hardware, so the protocol, the battery costs, the lowest safe voltage and the ghosting limits are this program's own. They need checking against a real label.
@@ -15,6 +14,7 @@
 5. A price is never shown before it starts, or on a battery too weak to finish drawing it.
 6. A label that the server has is off STALE only if its own latest report was of its current price's picture, and it hasn't since been told to show another. A removed label has left the shelf, and is in no listing.
 7. Ghosting never builds up past its limit, and a label flashes just to clear it only in the quiet hours.
+8. Nothing that staff can do makes the server believe a WAKE that it has already answered.
 
 ## Other rules
 - Pictures are black and white. Staff draw them, and the server doesn't check that one says the price it's listed under.
@@ -27,7 +27,7 @@
 - A SHOW that's already on its way can't be called back. If the price changes just then, the label shows the earlier one whole, and is stale until it catches up.
 - Setting a price now leaves the upcoming ones in place. An upcoming price replaces one with the same start, and a start that has passed is refused.
 - A price that the server has saved as current stays so if the clock is set back.
-- A removed label keeps its picture, and gets no replies. If it's added again with the same key, its count of wakings carries on, however long it was away. With a new key, it starts again. Those counts are kept for good, and don't count toward the 50,000 labels. FORGET only works on a label that's there, so a removed one has to be added first.
+- A removed label keeps its picture, and gets no replies. If it's added again with the same key, its count of wakings carries on, however long it was away. With a new key, it starts again. Those counts are kept for good, and don't count toward the 50,000 labels.
 - While the server can't save, labels get no replies and keep their pictures.
 - There's room for 50,000 labels, with 16 upcoming prices each. A price's name may take 64 bytes.
 - ADD and SET get `full` once the data, with 4 KiB more for each label, takes 70% of the memory limit. The rest is for showing the prices that were accepted, and for one listing at a time.

@@ -15,7 +15,7 @@ A label sends one WAKE datagram, and listens briefly. The server replies with a 
 |-|-|-|
 | kind | 1 | Always 1 |
 | label | 4 | Its id |
-| waking | 4 | At least 1, and higher than in any earlier WAKE, even after a new battery |
+| waking | 4 | At least 1, and higher than in any earlier WAKE, even after a new battery. It may start again only with a key that the label has never had |
 | width, height | 2 + 2 | Of its screen, in pixels, from 1 to 1,024 |
 | showing | 8 | The fingerprint of the picture on its screen, or 0 if it isn't sure |
 | transfer | 8 | The id of the transfer that it's collecting, or 0 |

@@ -31,7 +31,6 @@ Each is one line, over TCP. The reply is `OK`, or `ERR` and a word. A listing is
 | `AUTH token` | Signs in. It has to come first. |
 | `ADD id width height key` | Adds a label. Its id is a 32-bit number, each side is up to 1,024 pixels, and its key is 32 hex digits. |
 | `REMOVE id` | Removes a label and its prices, so that it's in no listing. Its count of wakings is kept, in case it's added again. |
-| `FORGET id` | Removes a label and its count too. Use it only for one that has lost its own count, and then add it again. |
 | `SET id price picture [start]` | Sets a price, now or from an RFC 3339 time. `price` is a word for listings, and `picture` is a binary PBM file in base64. |
 | `CANCEL id` | Drops the label's prices that haven't started. |
 | `STALE` | Lists the labels that may show a wrong price. The `stale` ones come first, from the earliest `since`, and then the `unpriced` ones, from the lowest id. |
@@ -44,6 +43,8 @@ A label is `current`, `stale` or `unpriced`, and then `ok`, `silent` (not heard 
 
 An `unpriced` label has no price that has started, so it may still show an old one. Spare labels are on STALE for that reason. To take one off, set a blank picture as its price, under a name such as `spare`.
 
+**If a label has lost its count of wakings,** the server ignores it. Remove it, give it a new key, and add it with that key. Never give a label back an earlier key once it has lost its count: the server keeps the count for each key, so it would ignore the label, and could take a WAKE that went astray under that key for news.
+
 [src/rejection.stet](src/rejection.stet) explains most errors. The others are `denied` for a bad token, `too_long` for a line over 256 KiB, and `down` for a write that may not have been saved.
 
 ## What's proved
@@ -54,7 +55,7 @@ An `unpriced` label has no price that has started, so it may still show an old o
 - **A partial update is never chosen when a full one costs less,** nor the other way round, by the costs in NOTES.md. The rectangles may not be the cheapest possible.
 - **There are never more than eight quick refreshes in a row,** and a label is only cleaned in the quiet hours. One that's due for cleaning and has nothing left to collect gets it, unless its next picture is due within a minute. Turning the time into a local hour is only tested.
 - **A label that has collected a price isn't told to sleep a second past its start,** if it has the battery to show it.
-- **A WAKE counts only if it's newer than the last one heard,** even if the label has been removed and added again with the same key. FORGET sets that aside on purpose.
+- **A WAKE counts only if it's newer than the last one answered under its key, whatever staff do.** Each answer raises that count to the WAKE's number, and no change to the saved data lowers one.
 
 **For staff:**
 - **STALE finds every label that the server has,** unless its latest report was of its current price's picture and it hasn't since been told to show another. A label that reports its current price's picture, and the right size, comes off the list. Sorting the list and writing it out are only tested.

@@ -26,7 +26,6 @@ pub fn run(line: [u8]) -> Text {
   match text.words().list() {
     ["ADD", id, width, height, key] => add(parse_id(id), parse_panel(width, height), parse_key(key))
     ["REMOVE", id] => remove(parse_id(id))
-    ["FORGET", id] => forget(parse_id(id))
     ["SET", id, name, file] => set(parse_id(id), parse_name(name), parse_picture(file), none)
     ["SET", id, name, file, starts] =>
       set(parse_id(id), parse_name(name), parse_picture(file), parse_time(starts))
@@ -50,11 +49,6 @@ fn add(id: LabelId, panel: Panel, key: RadioKey) -> Text {
 
 fn remove(id: LabelId) -> Text {
   database.change(rules.no_caller(), (state, _) => state.remove_label(id))
-  "OK"
-}
-
-fn forget(id: LabelId) -> Text {
-  database.change(rules.no_caller(), (state, _) => state.forget_label(id))
   "OK"
 }
 

@@ -160,7 +160,7 @@ test "a price needs a label, a picture of its size, and a start that's still to 
 
     expect command("CANCEL 1") == "OK"
     expect command("REMOVE 1") == "OK"
-    for line in ["SET 1 10 {upload(10)}", "CANCEL 1", "REMOVE 1", "FORGET 1"] {
+    for line in ["SET 1 10 {upload(10)}", "CANCEL 1", "REMOVE 1"] {
       expect command(line) == "ERR missing"
     }
   })
@@ -248,10 +248,16 @@ test "a WAKE gets no reply if it's forged, repeated, late or from an unknown lab
 
 // ## Adding a label again
 
-fn add_again(price: Int, removal: Str = "REMOVE") {
-  expect command("{removal} 1") == "OK"
-  expect command("ADD 1 296 128 {key}") == "OK"
+fn add_again(price: Int, with_key: Str = key) {
+  expect command("REMOVE 1") == "OK"
+  expect command("ADD 1 296 128 {with_key}") == "OK"
   set_price(1, price)
+}
+
+// Gives a label a new key, under which it counts its wakings from 1.
+fn Device.start_again(edit self, new_key: Str) {
+  @key = codec.from_hex(new_key) else panic("it's hex")
+  @waking = 0
 }
 
 test "a label that's added again is on the stale list until it confirms a new price" {
@@ -291,7 +297,7 @@ test "an old WAKE can't take a label that's added again off the stale list" {
   })
 }
 
-test "FORGET can't make the server believe a recorded WAKE" {
+test "FORGET is unknown, and a recorded WAKE isn't believed under the same key or a new one" {
   with_server(() => {
     var device = showing(10, id: 17)
     recording = device.wake()
@@ -299,12 +305,36 @@ test "FORGET can't make the server believe a recorded WAKE" {
     set_price(17, 20)
     expect download(edit device) == "show patch" and wake(edit device) == ["sleep 60"]
 
-    for line in ["FORGET 17", "REMOVE 17"] { _ = command(line) }
+    status = command("STATUS 17")
+    expect command("FORGET 17") == "ERR unknown" and command("STATUS 17") == status
+    expect command("REMOVE 17") == "OK"
     expect command("ADD 17 296 128 {key}") == "OK"
     set_price(17, 10)
-    replies = transmit(17, recording)
-    expect listed("STALE") == ["17 stale silent wants=10"] and replies.is_empty()
+    expect transmit(17, recording).is_empty()
+    expect listed("STALE") == ["17 stale silent wants=10"]
     expect download(edit device) == "show image" and device.screen == pixels(10)
+
+    expect command("REMOVE 17") == "OK"
+    expect command("ADD 17 296 128 {other_key}") == "OK"
+    set_price(17, 10)
+    device.start_again(other_key)
+    expect wake(edit device) == ["sleep 60"] and device.waking == 1
+    expect transmit(17, recording).is_empty()
+  })
+}
+
+test "a WAKE isn't believed again if its label has had another key in between" {
+  with_server(() => {
+    var device = showing(10)
+    recording = device.wake()
+    expect transmit(1, recording).size == 1
+    add_again(11, other_key)
+    device.start_again(other_key)
+    expect download(edit device) == "show image"
+
+    add_again(10)
+    expect transmit(1, recording).is_empty()
+    expect listed("STALE") == ["1 stale silent wants=10"]
   })
 }
 
@@ -321,13 +351,14 @@ test "a repeated WAKE gets no pieces that would displace those of a SHOW" {
   })
 }
 
-test "a label that has lost its count is answered once it's forgotten and added again" {
+test "a label that has lost its count is answered once it's added with a new key" {
   with_server(() => {
     var device = showing(10)
     device.waking = 0
     add_again(10)
     expect wake(edit device).is_empty()
-    add_again(10, removal: "FORGET")
+    add_again(10, other_key)
+    device.start_again(other_key)
     expect wake(edit device) == ["sleep 60"] and listed("STALE").is_empty()
   })
 }

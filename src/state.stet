@@ -113,17 +113,6 @@ pub fn State.remove_label(edit self, id: LabelId) {
   @labels.remove(id)
 }
 
-// Removes a label that has lost its own count of wakings, so that it can start again from 1.
-pub fn State.forget_label(edit self, id: LabelId) {
-  claim fails == not (old @labels).has(id)
-  claim not @labels.has(id)
-  claim @differs_only_for(old self, id)
-
-  key = @label(id).key
-  @remove_label(id)
-  @counts.remove((id, picture.fingerprint_of(key)))
-}
-
 // **Old WAKEs.** Removing a label and adding it again doesn't change which reports are new.
 pub fn keeps_its_count(
   edit state: State,
