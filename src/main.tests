@@ -108,6 +108,26 @@ fn showing(price: Int, id: u32 = 1) -> Device {
   device
 }
 
+// ## Settings
+
+// Starts the server again with this setting, and expects it to refuse. Returns what it logged.
+fn refusal(setting: Str) -> Text {
+  send_sigterm()
+  since = checkpoint()
+  start([setting])
+  expect since.exit_codes() == [2]
+  since.log_lines().join("\n")
+}
+
+test "the server doesn't start with a token of two words, or of over 500 bytes" {
+  with_server(() => {
+    bad_token = each("0123456789 abcdefghij", "z".repeat(501), "z".repeat(600))
+    message = refusal("TOKENS=ann:{token},bob:{bad_token}")
+    expect message.contains("TOKENS")
+    expect not ["0123456789", "abcdefghij", "zzz"].any(part => message.contains(part))
+  })
+}
+
 // ## Staff
 
 test "a label is added once, and survives a power failure" {
