@@ -1,5 +1,7 @@
 // These tests run the real main on a simulated network, disk and clock.
 import codec
+import json
+import random
 import tasks
 import server/scenarios {
   checkpoint, move_clock, power_loss, send_sigterm, set_disk_fault, start, udp_connect_to, wait,
@@ -125,6 +127,55 @@ test "the server doesn't start with a token of two words, or of over 500 bytes" 
     message = refusal("TOKENS=ann:{token},bob:{bad_token}")
     expect message.contains("TOKENS")
     expect not ["0123456789", "abcdefghij", "zzz"].any(part => message.contains(part))
+  })
+}
+
+const token_parts: List<Text> = [
+  "",
+  "/",
+  ":",
+  "é",
+  "\u{a0}",
+  "\{",
+  "}",
+  "\\",
+  "HTTP/1.1",
+  " ",
+  "\t",
+  "\r",
+  "\n",
+  "\u{c}",
+]
+
+// Half are about as long as a token may be. The filler keeps one person's apart from another's.
+fn draw_token(edit rng: random.Rng, filler: Str, is_for_json: Bool) -> Text {
+  parts = if is_for_json { token_parts + [",", "\""] } else { token_parts }
+  (first, second) = (parts[rng.below(9)], parts[rng.below(parts.size)])
+  size = [20, 20, 20, 20, 499, 500, 500, 501][rng.below(8)]
+  front = "{first}{filler}{second}"
+  front + filler.repeat(size - front.size)
+}
+
+test "the server starts just when each token is a word of up to 500 bytes, and then all sign in" (
+  seed: u64,
+  is_json: Bool,
+) {
+  var rng = random.new(seed), names = Map<Text, Text>()
+  for name in ["ann", "bob lee", "cy"].first_items(1 + rng.below(3)) {
+    names[draw_token(edit rng, name[..1], is_json)] = name
+  }
+
+  pairs = names.map((secret, name) => "{name}:{secret}").join(",")
+  setting = "TOKENS={if is_json { json.encode(names) } else { pairs }}"
+  with_server(() => {
+    if names.all((secret, _) => secret.size <= 500 and secret.bytes.all(byte => byte > ' ')) {
+      start([setting])
+      for secret, name in names { expect send(name, "AUTH {secret}") == "OK" }
+    } else {
+      message = refusal(setting)
+      expect message.contains("TOKENS")
+      expect not ["aaaa", "bbbb", "cccc"].any(part => message.contains(part))
+    }
   })
 }
 
