@@ -15,6 +15,7 @@
 6. A label that the server has is off STALE only if its own latest report was of its current price's picture, and it hasn't since been told to show another. A removed label has left the shelf, and is in no listing.
 7. Ghosting never builds up past its limit, and a label flashes just to clear it only in the quiet hours.
 8. Nothing that staff can do makes the server believe a WAKE that it has already answered.
+9. Every token that the server starts with can sign in.
 
 ## Other rules
 - Pictures are black and white. Staff draw them, and the server doesn't check that one says the price it's listed under.
@@ -28,6 +29,8 @@
 - Setting a price now leaves the upcoming ones in place. An upcoming price replaces one with the same start, and a start that has passed is refused.
 - A price that the server has saved as current stays so if the clock is set back.
 - A removed label keeps its picture, and gets no replies. If it's added again with the same key, its count of wakings carries on, however long it was away. With a new key, it starts again. Those counts are kept for good, and don't count toward the 50,000 labels.
+- A token is one word if it has no ASCII white space. Other spaces, such as a no-break one, are part of the word, as they are in AUTH.
+- A token under 16 bytes gets a warning in the log. It may get `ERR busy` for a while, after wrong tries from the same address.
 - While the server can't save, labels get no replies and keep their pictures.
 - There's room for 50,000 labels, with 16 upcoming prices each. A price's name may take 64 bytes.
 - ADD and SET get `full` once the data, with 4 KiB more for each label, takes 70% of the memory limit. The rest is for showing the prices that were accepted, and for one listing at a time.

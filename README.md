@@ -7,7 +7,7 @@ A UDP server for battery-powered electronic paper labels. When a label wakes, th
     stet build
     TOKENS=ann:0123456789abcdefghij tmp/main --radio 127.0.0.1:7000 --staff 127.0.0.1:7001 --data data
 
-`TOKENS` has a `name:token` pair for each member of staff, with commas between them. A token is one word, of up to 500 bytes. `--quiet-from 2 --quiet-until 5` are the local hours in which labels may flash to clear ghosting. The staff's port isn't encrypted, so keep it on this machine or behind a tunnel. The pictures are kept in memory, and `STET_MEMORY=2G` sets its limit, which is otherwise the container's or the machine's.
+`TOKENS` has a `name:token` pair for each member of staff, with commas between them. The server won't start unless each token is one word, of up to 500 bytes. `--quiet-from 2 --quiet-until 5` are the local hours in which labels may flash to clear ghosting. The staff's port isn't encrypted, so keep it on this machine or behind a tunnel. The pictures are kept in memory, and `STET_MEMORY=2G` sets its limit, which is otherwise the container's or the machine's.
 
 In another bash shell, add a label, give it a price, and play the label's part:
 

@@ -14,6 +14,7 @@ import ./ghosting { Hour, QuietHours }
 import ./radio
 import ./staff
 import ./state { database }
+import ./tokens { read_tokens }
 
 data Options is cli.Cli {
   radio: net.Address,     // where labels send their datagrams, over UDP
@@ -32,7 +33,7 @@ claim never uses state.State.answer except [radio.replies_to]
 fn main() {
   system.private_file_modes()  // The data holds the labels' keys.
   options = cli.read<Options>("shelf-labels")
-  tokens = config.tokens_from_env("TOKENS")
+  tokens = read_tokens()
   with saved_state.Store = database.open_in(options.data.path()) {
     database.upkeep().run(() => serve(options, tokens))
   }

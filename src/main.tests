@@ -130,6 +130,14 @@ test "the server doesn't start with a token of two words, or of over 500 bytes" 
   })
 }
 
+test "two people can sign in, though one has a token of 500 bytes" {
+  with_server(() => {
+    longest = "z".repeat(500)
+    start(["TOKENS=ann:{token},bob:{longest}"])
+    expect send("ann", "AUTH {token}") == "OK" and send("bob", "AUTH {longest}\r") == "OK"
+  })
+}
+
 const token_parts: List<Text> = [
   "",
   "/",

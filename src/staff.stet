@@ -7,7 +7,7 @@ import server/listener
 import ./commands
 import ./rejection { Rejection }
 
-const max_sign_in_size = 512
+const max_sign_in_size = 512        // The longest token takes 500 bytes.
 const max_command_size = 256 << 10  // The largest picture takes 171 KiB in base64.
 
 const options: listener.Options = listener.Options {
