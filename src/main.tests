@@ -121,6 +121,10 @@ fn refusal(setting: Str) -> Text {
   since.log_lines().join("\n")
 }
 
+test "an unknown time zone is a bad setting" {
+  with_server(() => { expect refusal("TZ=Europe/Lundon").contains("TZ") })
+}
+
 test "the server doesn't start with a token of two words, or of over 500 bytes" {
   with_server(() => {
     bad_token = each("0123456789 abcdefghij", "z".repeat(501), "z".repeat(600))
