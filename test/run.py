@@ -1,6 +1,6 @@
 #!/usr/bin/env python3
-"""Runs the built server on real sockets: with hundreds of labels, with the largest picture, and
-with its memory full.
+"""Runs the built server on real sockets: with hundreds of labels, with the largest picture, with
+its memory full, and with bad settings.
 
 The test runner sets PROGRAM and PORT.
 """
@@ -101,6 +101,32 @@ def speckled(pixels, count):
     for at in rng.sample(range(len(pixels)), count):
         changed[at] ^= 0xFF
     return bytes(changed)
+
+
+def check_refused(name, value):
+    """Runs the server with one bad flag or variable, which it has to name before it makes any data."""
+    address = f"127.0.0.1:{PORT}"
+    flags = {"--radio": address, "--staff": address, "--data": "unused"}
+    variables = {**os.environ, "TOKENS": f"ann:{TOKEN}"}
+    (flags if name.startswith("--") else variables)[name] = value
+    ended = subprocess.run(
+        [os.environ["PROGRAM"], *(word for flag in flags.items() for word in flag)],
+        env=variables, capture_output=True, text=True, timeout=30)
+    assert ended.returncode == 2 and name in ended.stderr, (name, value, ended.returncode)
+    assert TOKEN not in ended.stdout + ended.stderr and not os.path.exists("unused")
+
+
+for name, values in {
+    "--radio": ["nowhere", "127.0.0.1:65536"],
+    "--staff": ["nowhere", "127.0.0.1:65536"],
+    "--quiet-from": ["24", "two"],
+    "--quiet-until": ["24", "-1"],
+    "STET_MEMORY": ["lots"],
+    "TOKENS": ["", TOKEN, f"ann:{TOKEN} x", f"ann:{TOKEN * 26}", f'{{"{TOKEN}\\u0020x": "ann"}}'],
+    "TZ": ["Europe/Lundon", "Europe", "/nowhere", "JST-"],
+}.items():
+    for value in values:
+        check_refused(name, value)
 
 
 # The server is killed while 500 labels are partway through their first pictures.
