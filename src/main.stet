@@ -34,19 +34,23 @@ fn main() {
   system.private_file_modes()  // The data holds the labels' keys.
   options = cli.read<Options>("shelf-labels")
   tokens = read_tokens()
-  with saved_state.Store = database.open_in(options.data.path()) {
-    database.upkeep().run(() => serve(options, tokens))
-  }
-}
-
-// The staff's listener handles a shutdown, and the radio stops with it.
-fn serve(options: Options, tokens: config.Tokens) {
   quiet_hours = QuietHours {
     from: options.quiet_from,
     until: options.quiet_until,
-    zone: zone.local(system.time_zone()),
+    zone: read_zone(),
   }
 
+  with saved_state.Store = database.open_in(options.data.path()) {
+    database.upkeep().run(() => serve(options, tokens, quiet_hours))
+  }
+}
+
+fn read_zone() -> zone.Zone {
+  zone.local(system.time_zone()) catch e { fail config.exit_error(2, "{e}") }
+}
+
+// The staff's listener handles a shutdown, and the radio stops with it.
+fn serve(options: Options, tokens: config.Tokens, quiet_hours: QuietHours) {
   socket = net.listen_udp(options.radio.host, options.radio.port)
   has_listened = staff.serve(options.staff, tokens, background: () => {
     radio.serve(socket, quiet_hours)
