@@ -1,10 +1,7 @@
 # Notes
 
 ## Open questions
-- **Are any labels over 1,024 pixels on a side?** Taken as no. One that's added with a smaller size gets no replies, and is listed as `silent` and not `wrong_size`.
-- **What is "a safe time to show it"?** Taken as: the label has every piece, the price has started, and the battery can finish a refresh. A new price never waits for the store to close. Only a refresh that just clears ghosting does.
-- **What do real labels spend?** SPEC.md names no hardware, so the protocol, the battery costs, the lowest safe voltage and the ghosting limits are this program's own. They need checking against a real label.
-- **Does "a full update" mean a full image, or a full refresh too?** Taken as the image. The refresh is chosen separately, by ghosting, so it costs the same however the picture was sent.
+None.
 
 ## Rules that must always hold
 1. A label is never told to show a picture that it has only partly received.
@@ -18,6 +15,10 @@
 9. Every token that the server starts with can sign in.
 
 ## Other rules
+- It's a safe time to show a picture once the label has every piece, the price has started, and the battery can finish a refresh. A new price never waits for the store to close. Only a refresh that just clears ghosting does.
+- A full update is the full image alone. The refresh is chosen separately, by ghosting, so it costs the same however the picture was sent.
+- No label is over 1,024 pixels on a side. If a larger one is added with a smaller size, it gets no replies, and is listed as `silent` and not `wrong_size`.
+- The protocol, the battery costs, the lowest safe voltage and the ghosting limits are this program's own, since SPEC.md names no hardware.
 - Pictures are black and white. Staff draw them, and the server doesn't check that one says the price it's listed under.
 - A transfer costs 150 µJ a piece and 2 µJ a byte. Rectangles also cost 0.1 µJ for each byte of the picture, which the label has to copy. Pieces that the label already holds cost nothing more. A tie goes to the full image.
 - A label whose picture the server doesn't know gets a full image and a full refresh. It knows the current price's, the one last confirmed and the one last told, but not an upcoming price's.

@@ -1,13 +1,23 @@
 # Shelf labels
 A UDP server for battery-powered electronic paper labels. When a label wakes, the server compares the picture that it confirms with the one that staff want, and sends a few pieces of either the changed rectangles or a full image, whichever costs the battery less. Once the label has them all, the price has started and the battery is strong enough, it's told to show them. The server also schedules full refreshes to clear ghosting, and lists the labels that may still show an old price.
 
-[PROTOCOL.md](PROTOCOL.md) has the labels' packets, and [NOTES.md](NOTES.md) has the open questions and the finer rules.
+[PROTOCOL.md](PROTOCOL.md) has the labels' packets, and [NOTES.md](NOTES.md) has the finer rules.
 
 ## Running it
     stet build
     TOKENS=ann:0123456789abcdefghij tmp/main --radio 127.0.0.1:7000 --staff 127.0.0.1:7001 --data data
 
-`TOKENS` has a `name:token` pair for each member of staff, with commas between them. The server won't start unless each token is one word, of up to 500 bytes. `--quiet-from 2 --quiet-until 5` are the local hours in which labels may flash to clear ghosting. The staff's port isn't encrypted, so keep it on this machine or behind a tunnel. The pictures are kept in memory, and `STET_MEMORY=2G` sets its limit, which is otherwise the container's or the machine's.
+`TOKENS` has a `name:token` pair for each member of staff, with commas between them. The server won't start unless each token is one word, of up to 500 bytes. `--quiet-from 2 --quiet-until 5` are the local hours in which labels may flash to clear ghosting, in the time zone that `TZ` names or else the machine's. The staff's port isn't encrypted, so keep it on this machine or behind a tunnel. The pictures are kept in memory, and `STET_MEMORY=2G` sets its limit, which is otherwise the container's or the machine's.
+
+| Exit code | Why |
+|-|-|
+| 0 | It was shut down by SIGTERM or SIGINT. |
+| 1 | A failure that has no code of its own, such as a port that's in use. |
+| 2 | A setting is bad, such as a flag, a token or an unknown time zone, or this build can't keep the saved data. |
+| 3 | Another process is using the data. |
+| 4 | The data is damaged. |
+| 101, 102 | It panicked, or ran out of memory. |
+| 143 | A shutdown interrupted a write. |
 
 In another bash shell, add a label, give it a price, and play the label's part:
 
@@ -47,6 +57,12 @@ An `unpriced` label has no price that has started, so it may still show an old o
 
 [src/rejection.stet](src/rejection.stet) explains most errors. The others are `denied` for a bad token, `too_long` for a line over 256 KiB, and `down` for a write that may not have been saved.
 
+## Limits
+- A PBM file with a comment after its height is refused.
+- With memory at its fullest, several listings at once may be cut off.
+- Data that already fills the memory limit can block wakings until the limit is raised.
+- A count of wakings that an earlier version's FORGET dropped is gone. Give such a label a new key, or a recording of one of its old WAKEs could be believed.
+
 ## What's proved
 **At each waking,** going by what the label reports:
 - **A label is told to show a picture exactly when** it doesn't show its current price, is the size it was added with, has at least 2.4 V, and reports every piece of the transfer for that price.
@@ -70,4 +86,4 @@ An `unpriced` label has no price that has started, so it may still show an old o
 
 **Where the proofs stop.** Pictures and transfers are told apart by 64 bits of SHA-256, and nothing proves that two never share those. The proofs trust the store, and don't rule out a panic, which would leave one waking or command unanswered.
 
-The rest is only tested. That includes the packets' bytes, reading commands, settings and PBM files, and passing the right time to the proved code. The tests also run three labels over a link that loses, repeats and reorders packets, while their batteries change and staff remove them and add them again. They crash the server as it saves, and drive the built program with 500 labels, with the largest picture and with its memory full.
+The rest is only tested. That includes the packets' bytes, reading commands, settings and PBM files, that every token which the server starts with can sign in, and passing the right time to the proved code. The tests also run three labels over a link that loses, repeats and reorders packets, while their batteries change and staff remove them and add them again. They crash the server as it saves, and drive the built program with 500 labels, with the largest picture and with its memory full.

@@ -28,8 +28,7 @@ data Options is cli.Cli {
 claim never uses commands.run except [staff.handle_connection]
 claim never uses state.State.answer except [radio.replies_to]
 
-// The exit code is 2 for a bad setting, 3 if the data is in use, 4 if it's damaged, and 1 for any
-// other failure.
+// README.md has the exit codes.
 fn main() {
   system.private_file_modes()  // The data holds the labels' keys.
   options = cli.read<Options>("shelf-labels")
