@@ -5,10 +5,12 @@ import time
 import server/config
 import server/rules
 import server/saved_state
+import ./calendar
 import ./label { LabelId, RadioKey }
 import ./listing
 import ./pbm
 import ./picture { Panel, Picture, Side }
+import ./promotion { PromotionName }
 import ./rejection { Rejection }
 import ./schedule { PriceName }
 import ./state { State, database }
@@ -18,9 +20,11 @@ const spare_bytes_per_label = 4096
 
 // Returns the reply.
 pub fn run(line: [u8]) -> Text {
-  // Labels and pictures each have one way in, which checks that there's memory to spare.
+  // Labels, pictures and promotions each have one way in, which checks that there's memory to
+  // spare.
   claim never uses State.add_label except [add]
   claim never uses State.set_price except [set]
+  claim never uses State.add_draft except [add_draft]
 
   text = line.utf8() else fail Rejection.unknown
   match text.words().list() {
@@ -33,6 +37,10 @@ pub fn run(line: [u8]) -> Text {
     ["STATUS", id] => listing.status(database.state(), parse_id(id), Clock.now())
     ["LIST"] => list(only_stale: false)
     ["STALE"] => list(only_stale: true)
+    ["PROMO", name, starts, ends] =>
+      add_draft(parse_name(name), parse_time(starts), parse_time(ends))
+    ["DROP", name] => drop(parse_name(name))
+    ["PROMOS"] => listing.promotions(database.state(), Clock.now())
     else => fail Rejection.unknown
   }
 }
@@ -70,8 +78,29 @@ fn cancel(id: LabelId) -> Text {
   "OK"
 }
 
+fn add_draft(name: PromotionName, starts: Moment, ends: Moment) -> Text {
+  claim before State.add_draft(_, _, _, _, _) { last config.has_memory_for_growth(_) returned true }
+
+  // Its other refusals come before `full`.
+  calendar.catch_up()
+  database.state().check_draft(name, starts, ends, Clock.now())
+  check_memory()
+  calendar.change((state, tx) => state.add_draft(name, starts, ends, tx.now))
+  "OK"
+}
+
+fn drop(name: PromotionName) -> Text {
+  calendar.change((state, tx) => {
+    tx.allow_when_full()
+    state.drop_promotion(name)
+  })
+
+  "OK"
+}
+
 // Staff are refused before the store is full, since a full one would refuse wakings too.
 fn check_memory() {
+  calendar.catch_up()  // A promotion that has just ended may still hold some.
   spare_bytes = database.state().labels.size() * spare_bytes_per_label
   if not config.has_memory_for_growth(spare_bytes) { fail Rejection.full }
 }

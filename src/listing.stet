@@ -97,6 +97,15 @@ fn health(label: Label, now: Moment) -> Health {
   if last.report.is_battery_low() { :low_battery } else { :ok }
 }
 
+// ## Promotions
+
+pub fn promotions(state: State, now: Moment) -> Text {
+  var found = state.promotions.all().to_list()
+  found.retain(((_, it)) => not it.has_ended(now))
+  found.sort_by(((name, it)) => (it.starts, name[..]))
+  reply(found.map(((name, it)) => "{name} draft labels=0 starts={it.starts} ends={it.ends}"))
+}
+
 // ## Keys are secret
 
 // A label's line, in any listing, is the same whatever its key is.

@@ -9,6 +9,7 @@ import tasks
 import zone
 import server/config
 import server/saved_state
+import ./calendar
 import ./commands
 import ./ghosting { Hour, QuietHours }
 import ./radio
@@ -48,11 +49,11 @@ fn read_zone() -> zone.Zone {
   zone.local(system.time_zone()) catch e { fail config.exit_error(2, "{e}") }
 }
 
-// The staff's listener handles a shutdown, and the radio stops with it.
+// The staff's listener handles a shutdown, and the radio and the calendar stop with it.
 fn serve(options: Options, tokens: config.Tokens, quiet_hours: QuietHours) {
   socket = net.listen_udp(options.radio.host, options.radio.port)
   has_listened = staff.serve(options.staff, tokens, background: () => {
-    radio.serve(socket, quiet_hours)
+    tasks.cancel_when(() => radio.serve(socket, quiet_hours), calendar.keep_up)
     if not tasks.is_canceled() {
       Log.line("the radio's socket failed")
       tasks.quit(1)

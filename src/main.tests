@@ -640,6 +640,77 @@ test "a price starts on time for the label and for each command, though the labe
   })
 }
 
+// ## Promotions
+
+fn skip_to(moment: Moment) { move_clock(moment - server_time()) }
+
+// Runs the commands together, which takes less of a scene's time, and expects each to get OK.
+fn run_all(lines: [Text]) {
+  expected = "OK\n".repeat(1 + lines.size)
+  sent = "AUTH {token}\n{lines.join("\n")}\n"
+  replies = scenarios.write_bytes_until("staff", sent, 10s, it => it.bytes().size >= expected.size)
+  expect replies.bytes().utf8_lossy() == expected
+  scenarios.close("staff")
+}
+
+// Returns the lines of a listing, without any times at all.
+fn untimed(line: Str) -> List<Text> { listed(line).map(it => "{it.cut_text(" starts=").0}") }
+
+test "promotions are listed by start and then by name, and survive a power failure" {
+  with_server(() => {
+    t = server_time()
+    run_all(["é", "b", "B", "ab"].map(name => "PROMO {name} {t + 1m} {t + 1h}"))
+    expect command("PROMO z {t - 1m} 9999-12-31T23:59:59Z") == "OK"
+    expect command("DROP b") == "OK" and command("DROP b") == "ERR missing"
+    power_loss()
+    start([])
+    expect untimed("PROMOS") == ["z", "B", "ab", "é"].map(name => "{name} draft labels=0")
+    expect listed("PROMOS")[1] == "B draft labels=0 starts={t + 1m} ends={t + 1h}"
+  })
+}
+
+test "PROMO gets the first refusal that fits, and an end frees a name and a place" {
+  with_server(() => {
+    t = server_time()
+    times = "{t + 100s} {t + 200s}"
+    expect command("PROMO x {times}") == "OK" and command("PROMO x {times}") == "ERR exists"
+    run_all(List.filled_by(199, n => "PROMO {n} {t} {t + 30s}"))
+    for (arguments, reason) in [
+      ("x {t + 100s}", "unknown"),
+      ("{"x".repeat(65)} {times}", "bad"),
+      ("x today tomorrow", "bad"),
+      ("x {t + 200s} {t + 100s}", "bad"),
+      ("x {t - 10s} {t - 10s}", "bad"),
+      ("x {t - 20s} {t - 10s}", "past"),
+      ("x {times}", "exists"),
+      ("y {times}", "full"),
+    ] {
+      expect command("PROMO {arguments}") == "ERR {reason}"
+    }
+
+    skip_to(t + 30s)
+    match each("PROMOS", "DROP", "y", "7") {
+      "PROMOS" => expect untimed("PROMOS") == ["x draft labels=0"]
+      "DROP" => expect command("DROP 7") == "ERR missing"
+      name => expect command("PROMO {name} {times}") == "OK"
+    }
+  })
+}
+
+test "a promotion ends by itself, even after a full disk, and the clock can't bring it back" {
+  with_server(() => {
+    t = server_time()
+    expect command("PROMO x {t} {t + 5s}") == "OK"
+    set_disk_fault(each(:ok, :full))
+    wait(7s)
+    expect listed("PROMOS").is_empty()
+    set_disk_fault(:ok)
+    wait(3s)
+    skip_to(t)
+    expect listed("PROMOS").is_empty()
+  })
+}
+
 // ## Secrets
 
 // Returns all that the staff are told, and the log, in a shop whose label has this key. Times are

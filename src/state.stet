@@ -1,10 +1,13 @@
 // The saved data, and the changes that can be made to it.
+part promoting
+
 import server/saved_state
 import server/store
 import ./ghosting { Conditions, QuietHours }
 import ./label { Label, LabelId, RadioKey }
 import ./orders { Order, Update }
 import ./picture { Fingerprint, Panel, Picture }
+import ./promotion { Promotion, PromotionName }
 import ./rejection { Rejection }
 import ./report { Report }
 import ./schedule { Price, PriceName }
@@ -19,6 +22,7 @@ pub type State {
   // Each removed label's count of wakings, by the fingerprint of its key. Without it, an old WAKE
   // would be believed once the label was added again.
   counts: store.Table<(LabelId, Fingerprint), u32> = store.Table(),
+  pub readonly promotions: store.Table<PromotionName, Promotion> = store.Table(),
 }
 
 pub State is store.Tables

@@ -1,0 +1,36 @@
+// Keeps the saved promotions up with the clock, whether or not any label wakes.
+import tasks
+import server/rules
+import server/saved_state
+import ./rejection { Rejection }
+import ./state { State, database }
+
+// Runs until it's canceled. Wakings and listings go by the clock, so they don't wait for this.
+pub fn keep_up() {
+  while tasks.sleep(1s) is :woke {
+    tasks.isolated(catch_up) catch e { Log.line("can't bring the promotions up to date: {e}") }
+  }
+}
+
+pub fn catch_up() {
+  if database.state().due_promotion(Clock.now()) is not none {
+    change((_, _) => {})
+  }
+}
+
+// Makes a change to a state whose promotions are all up to date, as of that change's own time.
+// Updating them is saved first, so it lasts even if the change is refused.
+pub inline fn change(make: saved_state.Edit<State, (), Rejection>) {
+  var is_made = false
+  while not is_made {
+    is_made = database.change(rules.no_caller(), (state, tx) => {
+      if state.advance_a_promotion(tx.now) {
+        tx.allow_when_full()
+        return false
+      }
+
+      make(edit state, edit tx)
+      true
+    })
+  }
+}
