@@ -25,6 +25,7 @@ pub fn run(line: [u8]) -> Text {
   claim never uses State.add_label except [add]
   claim never uses State.set_price except [set]
   claim never uses State.add_draft except [add_draft]
+  claim never uses State.put_offer except [offer]
 
   text = line.utf8() else fail Rejection.unknown
   match text.words().list() {
@@ -39,7 +40,10 @@ pub fn run(line: [u8]) -> Text {
     ["STALE"] => list(only_stale: true)
     ["PROMO", name, starts, ends] =>
       add_draft(parse_name(name), parse_time(starts), parse_time(ends))
-    ["DROP", name] => drop(parse_name(name))
+    ["OFFER", name, id, price, file] =>
+      offer(parse_name(name), parse_id(id), parse_name(price), parse_picture(file))
+    ["DROP", name] => drop(parse_name(name), none)
+    ["DROP", name, id] => drop(parse_name(name), parse_id(id))
     ["PROMOS"] => listing.promotions(database.state(), Clock.now())
     else => fail Rejection.unknown
   }
@@ -89,10 +93,18 @@ fn add_draft(name: PromotionName, starts: Moment, ends: Moment) -> Text {
   "OK"
 }
 
-fn drop(name: PromotionName) -> Text {
+fn offer(name: PromotionName, id: LabelId, price: PriceName, wanted: Picture) -> Text {
+  claim before State.put_offer(_, _, _, _, _) { last config.has_memory_for_growth(_) returned true }
+
+  check_memory()
+  calendar.change((state, _) => state.put_offer(name, id, price, wanted))
+  "OK"
+}
+
+fn drop(name: PromotionName, only: LabelId?) -> Text {
   calendar.change((state, tx) => {
     tx.allow_when_full()
-    state.drop_promotion(name)
+    if only is some(id) { state.drop_offer(name, id) } else { state.drop_promotion(name) }
   })
 
   "OK"

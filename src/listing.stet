@@ -103,7 +103,14 @@ pub fn promotions(state: State, now: Moment) -> Text {
   var found = state.promotions.all().to_list()
   found.retain(((_, it)) => not it.has_ended(now))
   found.sort_by(((name, it)) => (it.starts, name[..]))
-  reply(found.map(((name, it)) => "{name} draft labels=0 starts={it.starts} ends={it.ends}"))
+  reply(
+    found.map(
+      ((
+        name,
+        it,
+      )) => "{name} draft labels={state.label_count(name)} starts={it.starts} ends={it.ends}"
+    )
+  )
 }
 
 // ## Keys are secret

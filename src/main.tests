@@ -711,6 +711,34 @@ test "a promotion ends by itself, even after a full disk, and the clock can't br
   })
 }
 
+fn offer(name: Str, id: u32, price: Int) -> Text { "OFFER {name} {id} {price} {upload(price)}" }
+
+test "an offer needs a draft, a label and a picture of its size, and goes with DROP or REMOVE" {
+  with_server(() => {
+    t = server_time()
+    run_all([1, 2, 3].map(id => "ADD {id} 296 128 {key}"))
+    run_all(["x", "y"].map(name => "PROMO {name} {t + 100s} {t + 200s}"))
+    for line in [offer("z", 1, 49), offer("x", 9, 49), "DROP x 1", "DROP x 9", "DROP z 1"] {
+      expect command(line) == "ERR missing"
+    }
+
+    expect command("OFFER x 1 49 {codec.base64("P4 16 2\nabcd")}") == "ERR size"
+    for line in ["OFFER x 1 49 not*base64", "OFFER x 1 4\0 {upload(49)}", "DROP x one"] {
+      expect command(line) == "ERR bad"
+    }
+
+    run_all([offer("x", 1, 49), offer("x", 1, 39), offer("x", 2, 49), offer("y", 2, 49)])
+    expect untimed("PROMOS") == ["x draft labels=2", "y draft labels=1"]
+    run_all(["REMOVE 2", "ADD 2 296 128 {key}"])
+    expect untimed("PROMOS") == ["x draft labels=1", "y draft labels=0"]
+    expect command("DROP x 1") == "OK" and command("DROP x 1") == "ERR missing"
+
+    // A new promotion doesn't inherit the offers of one that had its name.
+    run_all([offer("x", 3, 49), "DROP x", "PROMO x {t + 100s} {t + 200s}"])
+    expect untimed("PROMOS") == ["x draft labels=0", "y draft labels=0"]
+  })
+}
+
 // ## Secrets
 
 // Returns all that the staff are told, and the log, in a shop whose label has this key. Times are

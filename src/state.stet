@@ -7,7 +7,7 @@ import ./ghosting { Conditions, QuietHours }
 import ./label { Label, LabelId, RadioKey }
 import ./orders { Order, Update }
 import ./picture { Fingerprint, Panel, Picture }
-import ./promotion { Promotion, PromotionName }
+import ./promotion { Offer, Promotion, PromotionName }
 import ./rejection { Rejection }
 import ./report { Report }
 import ./schedule { Price, PriceName }
@@ -23,6 +23,9 @@ pub type State {
   // would be believed once the label was added again.
   counts: store.Table<(LabelId, Fingerprint), u32> = store.Table(),
   pub readonly promotions: store.Table<PromotionName, Promotion> = store.Table(),
+  // These are apart from the labels too, so a promotion never writes a regular price's row.
+  pub readonly offers: store.Table<(LabelId, PromotionName), Offer, store.InMemory, OfferIndexes> =
+    store.Table(),
 }
 
 pub State is store.Tables
@@ -33,7 +36,14 @@ pub State is saved_state.Stored {
       (row?.pictures() else []).all(needed => after.pictures.has((id, needed)))
     })
 
-    tx.guard_rule("every picture that a label needs is saved", has_pictures)
+    offers_have_pictures = after.offers.all_changes(before.offers, (key, _, row) => {
+      if row is some(offer) { after.pictures.has((key.0, offer.picture)) } else { true }
+    })
+
+    tx.guard_rule(
+      "every picture that a label needs is saved",
+      has_pictures and offers_have_pictures,
+    )
     if not tx.skips_proof {
       proved require if before.is_valid() { after.is_valid() }
 
@@ -45,18 +55,24 @@ pub State is saved_state.Stored {
   }
 }
 
-// The saved pictures are just those that the labels need. Each is the size of its label's screen,
-// and is under its own fingerprint.
-spec fn State.is_valid(self) -> Bool {
+spec fn State.is_valid(self) -> Bool { @has_valid_pictures() and @has_valid_offers() }
+
+// The saved pictures are just those that the labels and their offers need. Each is the size of its
+// label's screen, and is under its own fingerprint.
+spec fn State.has_valid_pictures(self) -> Bool {
   every id: LabelId, name: Fingerprint {
     match @pictures.row((id, name)) {
       some(saved) => @labels.row(id) is some(owner)
-        and owner.needs(name)
+        and @needs(id, name)
         and saved.panel == owner.panel
         and saved.fingerprint() == name
-      none => not (@labels.row(id) is some(owner) and owner.needs(name))
+      none => not @needs(id, name)
     }
   }
+}
+
+spec fn State.needs(self, id: LabelId, name: Fingerprint) -> Bool {
+  @labels.row(id) is some(owner) and (owner.needs(name) or @is_offered(id, name))
 }
 
 // The number of the last waking that was answered for this id, under the key with this fingerprint.
@@ -76,16 +92,23 @@ pub fn State.new() -> State { State {} }
 
 pub fn State.label(self, id: LabelId) -> Label { @labels.get(id) else fail Rejection.missing }
 
-// Whether every label but this one has the row and the pictures that it had. The only saved count
-// that may differ is the one for the key that this label had.
+// Whether every label but this one has the row, the offers and the pictures that it had. The only
+// saved count that may differ is the one for the key that this label had.
 spec fn State.differs_only_for(self, before: State, id: LabelId) -> Bool {
-  @labels.differs_only_at(before.labels, id) and every other: LabelId, name: Fingerprint {
-    is_its_key = other == id
-      and before.labels.row(id) is some(owner)
-      and name == picture.fingerprint_of(owner.key)
-    (other == id or @pictures.row((other, name)) == before.pictures.row((other, name)))
-      and (is_its_key or @counts.row((other, name)) == before.counts.row((other, name)))
-  }
+  keeps_offers = identical(@promotions, before.promotions)
+    and every other: LabelId, name: PromotionName {
+      other == id or @offers.row((other, name)) == before.offers.row((other, name))
+    }
+
+  keeps_offers
+    and @labels.differs_only_at(before.labels, id)
+    and every other: LabelId, name: Fingerprint {
+      is_its_key = other == id
+        and before.labels.row(id) is some(owner)
+        and name == picture.fingerprint_of(owner.key)
+      (other == id or @pictures.row((other, name)) == before.pictures.row((other, name)))
+        and (is_its_key or @counts.row((other, name)) == before.counts.row((other, name)))
+    }
 }
 
 // ## What staff do
@@ -108,11 +131,12 @@ pub fn State.add_label(edit self, id: LabelId, panel: Panel, key: RadioKey) {
 
 pub fn State.remove_label(edit self, id: LabelId) {
   claim fails == not (old @labels).has(id)
-  claim not @labels.has(id)
+  claim not @labels.has(id) and every name: PromotionName { not @offers.has((id, name)) }
   claim @differs_only_for(old self, id)
 
   label = @label(id)
-  for unneeded in label.pictures() { @pictures.remove((id, unneeded)) }
+  for key in @offers.all().under(id).keys() { @offers.remove(key) }
+  for key in @pictures.all().under(id).keys() { @pictures.remove(key) }
   @counts.put((id, picture.fingerprint_of(label.key)), label.count())
   @labels.remove(id)
 }
@@ -339,12 +363,12 @@ fn State.save(edit self, id: LabelId, take label: Label) {
   claim @labels.row(id) == old label and @differs_only_for(old self, id)
   claim every name: Fingerprint {
     @pictures.row((id, name))
-      == if (old label).needs(name) { (old @pictures).row((id, name)) } else { none }
+      == if @needs(id, name) { (old @pictures).row((id, name)) } else { none }
   }
 
   needed = label.pictures()
   for key in @pictures.all().under(id).keys() {
-    if not needed.has(key.1) { @pictures.remove(key) }
+    if not (needed.has(key.1) or @has_offer_of(id, key.1)) { @pictures.remove(key) }
   }
 
   @labels.put(id, label)

@@ -25,6 +25,34 @@ test "a picture is kept only while a label needs it" {
   expect state.saved_pixels() == [10]
 }
 
+fn State.offer_pixels(edit self, name: PromotionName, pixels: u8) {
+  @put_offer(name, 1, "1.49", Picture { panel, bytes: [pixels] })
+}
+
+test "an offer's picture is kept only while an offer or a regular price needs it" {
+  var state = State {}
+  state.add_label(1, panel, List.filled(16, u8(0)))
+  state.set_pixels(1, 10)
+  for name in ["a", "b", "c", "d"] {
+    state.add_draft(name, at(1), at(if name == "c" { 2 } else { 3 }), at(0))
+  }
+
+  state.offer_pixels("a", 10)
+  state.offer_pixels("a", 20)
+  state.offer_pixels("a", 30)
+  state.offer_pixels("b", 10)
+  state.offer_pixels("c", 30)
+  state.offer_pixels("d", 40)
+  state.set_pixels(1, 50)
+  expect state.saved_pixels() == [10, 30, 40, 50]
+  state.drop_promotion("a")
+  state.drop_offer("b", 1)
+  expect state.saved_pixels() == [30, 40, 50]
+  expect state.advance_a_promotion(at(2)) and state.saved_pixels() == [40, 50]
+  state.remove_label(1)
+  expect state.saved_pixels().is_empty() and state.offers.size() == 0
+}
+
 test "there's room for 50,000 labels, and for another once one is removed" {
   var state = State {}
   key: RadioKey = List.filled(16, u8(0))
