@@ -3,6 +3,7 @@ import server/store
 import ./picture { Fingerprint, Panel }
 import ./report { Report }
 import ./schedule { Price, Schedule }
+import ./timeline { Timeline }
 
 pub type LabelId = u32
 
@@ -54,12 +55,12 @@ pub spec fn Label.needs(self, name: Fingerprint) -> Bool {
 pub fn Label.pictures(self) -> List<Fingerprint> {
   claim every name: Fingerprint { result.has(name) == @needs(name) }
 
-  (@recognized_prices() + @schedule.upcoming).map(price => price.picture)
+  (@recognized_prices(@schedule.current) + @schedule.upcoming).map(price => price.picture)
 }
 
 // The newest comes first, since two prices may have the same picture.
-fn Label.recognized_prices(self) -> List<Price> {
-  [@schedule.current, @told, @confirmed].filter_map(price => price)
+fn Label.recognized_prices(self, current: Price?) -> List<Price> {
+  [current, @told, @confirmed].filter_map(price => price)
 }
 
 pub spec fn Label.is_news(self, report: Report) -> Bool {
@@ -68,35 +69,41 @@ pub spec fn Label.is_news(self, report: Report) -> Bool {
 
 // Whether the server can tell what's on the screen. That's the current price's picture, the one
 // that the label last confirmed, or the one that it was then told to show.
-pub spec fn Label.recognizes(self, report: Report, now: Moment) -> Bool {
+pub spec fn Label.recognizes(self, report: Report, current: Price?) -> Bool {
   report.panel == @panel
-    and (@schedule.price_at(now)?.picture == report.showing
+    and (current?.picture == report.showing
       or @confirmed?.picture == report.showing
       or @told?.picture == report.showing)
 }
 
-// Whether this is `before`, with that waking recorded and its prices brought up to date.
-pub spec fn Label.has_heard(self, before: Label, report: Report, now: Moment) -> Bool {
+// Whether this is `before`, with that waking recorded and its regular prices brought up to date.
+pub spec fn Label.has_heard(
+  self,
+  before: Label,
+  report: Report,
+  current: Price?,
+  now: Moment,
+) -> Bool {
   @panel == before.panel
     and @key == before.key
     and @last_waking == Waking { at: now, report }
-    and (@confirmed is not none) == before.recognizes(report, now)
+    and (@confirmed is not none) == before.recognizes(report, current)
     and @schedule.current == before.schedule.price_at(now)
     and @schedule.upcoming == before.schedule.prices_after(now)
 }
 
 // Records a waking. Returns false for a late or repeated report, which may no longer be true.
-pub fn Label.hear(edit self, report: Report, now: Moment) -> Bool {
+pub fn Label.hear(edit self, report: Report, current: Price?, now: Moment) -> Bool {
   claim result == (old self).is_news(report)
   claim if result {
-    @has_heard(old self, report, now) and @told is none
+    @has_heard(old self, report, current, now) and @told is none
   } else {
     identical(self, old self)
   }
 
   if report.waking <= @count() { return false }
   @schedule.advance(now)
-  @confirmed = @recognized_prices()
+  @confirmed = @recognized_prices(current)
     .first_where(price => price.picture == report.showing and report.panel == @panel)
   @told = none
   @last_waking = Waking { at: now, report }
@@ -104,41 +111,39 @@ pub fn Label.hear(edit self, report: Report, now: Moment) -> Bool {
 }
 
 // The price that a label needs next, if it wakes with this report.
-pub spec fn Label.price_to_send(self, report: Report, now: Moment) -> Price? {
+pub spec fn Label.price_to_send(self, report: Report, prices: Timeline) -> Price? {
   if report.panel != @panel { return none }
-  if @schedule.price_at(now) is some(current) and current.picture != report.showing {
-    return current
-  }
+  if prices.current is some(current) and current.picture != report.showing { return current }
 
-  is_known = @recognizes(report, now)
-  @schedule.prices_after(now).first_where(price => price.picture != report.showing or not is_known)
+  is_known = @recognizes(report, prices.current)
+  prices.upcoming.first_where(price => price.picture != report.showing or not is_known)
 }
 
 // Returns the first price whose picture the label doesn't show, and when it starts if it hasn't
 // yet.
-pub fn Label.next_price(self) -> (Price, Moment?)? {
+pub fn Label.next_price(self, prices: Timeline) -> (Price, Moment?)? {
   spec fits = @last_waking is none or @last_waking?.report.panel == @panel
   spec shown = @confirmed?.picture
-  spec is_behind = @schedule.current is some(current) and current.picture != shown
+  spec is_behind = prices.current is some(current) and current.picture != shown
   claim match result {
-    none => not fits or (not is_behind and @schedule.upcoming.all(it => it.picture == shown))
-    some((price, none)) => fits and is_behind and price == @schedule.current
+    none => not fits or (not is_behind and prices.upcoming.all(it => it.picture == shown))
+    some((price, none)) => fits and is_behind and price == prices.current
     some((price, some(starts))) => fits
       and not is_behind
       and starts == price.starts
       and price.picture != shown
-      and @schedule.upcoming.has(price)
-      and @schedule.upcoming.all(it => it.picture == shown or it.starts >= starts)
+      and prices.upcoming.has(price)
+      and prices.upcoming.all(it => it.picture == shown or it.starts >= starts)
   }
 
   if @has_wrong_panel() { return none }
   showing = @confirmed?.picture
-  if @schedule.current is some(current) and current.picture != showing { return (current, none) }
-  upcoming = try @schedule.upcoming.first_where(price => price.picture != showing)
+  if prices.current is some(current) and current.picture != showing { return (current, none) }
+  upcoming = try prices.upcoming.first_where(price => price.picture != showing)
   (upcoming, upcoming.starts)
 }
 
-pub fn Label.note_told_to_show(edit self) { @told = @schedule.current }
+pub fn Label.note_told_to_show(edit self, price: Price?) { @told = price }
 
 // Whether staff gave a size that isn't the label's own, so that its pictures would come out
 // garbled.
@@ -146,23 +151,23 @@ pub fn Label.has_wrong_panel(self) -> Bool {
   @last_waking is some(last) and last.report.panel != @panel
 }
 
-// Whether it has a price at `now`, and the server can't be sure that it shows it.
-pub spec fn Label.is_stale_at(self, now: Moment) -> Bool {
-  price = @schedule.price_at(now) else return false
+// Whether it has a current price, and the server can't be sure that it shows it.
+pub spec fn Label.is_stale_for(self, current: Price?) -> Bool {
+  price = current else return false
   is_sure =
     @confirmed?.picture == price.picture and (@told is none or @told?.picture == price.picture)
   not is_sure
 }
 
 // Whether it has a current price, and may be showing anything else.
-pub fn Label.is_stale(self) -> Bool {
+pub fn Label.is_stale(self, current: Price?) -> Bool {
   // **Old prices.** A label with a price is stale until it has said that it shows that picture, and
   // also while it may be obeying an order to show another.
-  claim if not result and @schedule.current is some(price) {
+  claim if not result and current is some(price) {
     @last_waking?.report.showing == price.picture
       and (@told is none or @told?.picture == price.picture)
   }
 
-  wanted = @schedule.current?.picture else return false
+  wanted = current?.picture else return false
   @confirmed?.picture != wanted or (@told is some(other) and other.picture != wanted)
 }

@@ -1,6 +1,7 @@
 // Tells staff what the labels show, and why one may be behind.
 import ./label { Label, LabelId }
 import ./rejection { Rejection }
+import ./schedule { Price }
 import ./state { State }
 
 const silent_after = 10m  // A label should have woken ten times by then.
@@ -8,23 +9,25 @@ const silent_after = 10m  // A label should have woken ten times by then.
 type Standing = current | stale | unpriced
 type Health = ok | silent | wrong_size | low_battery
 
-pub data Entry { id: LabelId, label: Label }
+pub data Entry { id: LabelId, label: Label, current: Price? }
 
 // A price starts on time even if its label never wakes, so the saved schedule may be behind.
 fn entry(id: LabelId, take label: Label, now: Moment) -> Entry {
-  claim result.id == id and result.label.is_stale() == (old label).is_stale_at(now)
-  claim result.label.schedule.current == (old label).schedule.price_at(now)
+  claim result.id == id
+    and result.label.is_stale(result.current) == (old label).is_stale_for(result.current)
+  claim result.current == (old label).schedule.price_at(now)
 
+  current = label.schedule.latest_started(now)
   label.schedule.advance(now)
-  Entry { id, label }
+  Entry { id, label, current }
 }
 
 pub fn all_labels(state: State, now: Moment) -> List<Entry> {
   claim result.map(it => it.id) == state.labels.entries().map(row => row.0)
   claim every listed in result {
     state.labels.row(listed.id) is some(saved)
-      and listed.label.is_stale() == saved.is_stale_at(now)
-      and listed.label.schedule.current == saved.schedule.price_at(now)
+      and listed.label.is_stale(listed.current) == saved.is_stale_for(listed.current)
+      and listed.current == saved.schedule.price_at(now)
   }
 
   // A listing holds just one copy of each label, since that's all that memory is kept free for.
@@ -40,7 +43,8 @@ pub fn stale_labels(state: State, now: Moment) -> List<Entry> {
   claim every id: LabelId {
     result.any(listed => listed.id == id)
       == (state.labels.row(id) is some(saved)
-        and (saved.is_stale_at(now) or saved.schedule.price_at(now) is none))
+        and (saved.is_stale_for(saved.schedule.price_at(now))
+          or saved.schedule.price_at(now) is none))
   }
 
   // **Old prices.** A label is only left off if its own latest report was of its current price's
@@ -56,7 +60,7 @@ pub fn stale_labels(state: State, now: Moment) -> List<Entry> {
   var stale = all_labels(state, now)
   stale.retain(it => it.standing() is not :current)
   stale.sort_by(it => {
-    since = it.label.schedule.current?.starts
+    since = it.current?.starts
     (since is none, since else now, it.id)
   })
 
@@ -64,8 +68,8 @@ pub fn stale_labels(state: State, now: Moment) -> List<Entry> {
 }
 
 fn Entry.standing(self) -> Standing {
-  if @label.schedule.current is none { return :unpriced }
-  if @label.is_stale() { :stale } else { :current }
+  if @current is none { return :unpriced }
+  if @label.is_stale(@current) { :stale } else { :current }
 }
 
 pub fn format(entries: [Entry], now: Moment) -> Text { reply(entries.map(it => it.line(now))) }
@@ -81,11 +85,10 @@ fn reply(lines: [Text]) -> Text { (["OK {lines.size}"] + lines).join("\n") }
 
 // A field is left out if it has no value.
 fn Entry.line(self, now: Moment) -> Text {
-  wanted = @label.schedule.current
   var line = "{@id} {@standing().name} {health(@label, now).name}"
   if @label.confirmed is some(price) { line.add(" shows={price.name}") }
   if @label.told is some(price) { line.add(" told={price.name}") }
-  if wanted is some(price) { line.add(" wants={price.name} since={price.starts}") }
+  if @current is some(price) { line.add(" wants={price.name} since={price.starts}") }
   if @label.last_waking is some(last) { line.add(" heard={last.at}") }
   line
 }

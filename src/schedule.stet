@@ -34,6 +34,12 @@ pub spec fn Schedule.prices_after(self, now: Moment) -> [Price] {
   @upcoming.filter(price => price.starts > now)
 }
 
+pub fn Schedule.latest_started(self, now: Moment) -> Price? {
+  claim result == @price_at(now)
+
+  @upcoming.filter(price => price.starts <= now).max_by(price => price.starts) else @current
+}
+
 // Brings the schedule up to date.
 pub fn Schedule.advance(edit self, now: Moment) {
   // The latest price to have started is the current one, and no price starts early or is lost.
@@ -48,8 +54,7 @@ pub fn Schedule.advance(edit self, now: Moment) {
 
   claim @current == (old self).price_at(now) and @upcoming == (old self).prices_after(now)
 
-  started = @upcoming.filter(price => price.starts <= now)
-  if started.max_by(price => price.starts) is some(latest) { @current = latest }
+  @current = @latest_started(now)
   @upcoming.retain(price => price.starts > now)
 }
 

@@ -10,7 +10,8 @@ import ./picture { Fingerprint, Panel, Picture }
 import ./promotion { Offer, Promotion, PromotionName }
 import ./rejection { Rejection }
 import ./report { Report }
-import ./schedule { Price, PriceName }
+import ./schedule { Price, PriceName, Schedule }
+import ./timeline { Timeline }
 import ./transfer
 
 const max_labels = 50_000
@@ -231,13 +232,14 @@ pub fn State.answer(
 ) -> Order? {
   // Just the new reports of known labels are answered. Each is recorded, along with any SHOW.
   spec known = (old @labels).row(id)
+  spec prices = Timeline(known?.schedule else Schedule(), now)
   claim (result is not none) == (known is some(before) and before.is_news(report))
   claim if result is none { identical(self, old self) }
   claim @differs_only_for(old self, id)
   claim if result is some(order) and known is some(before) {
     @labels.row(id) is some(after)
-      and after.has_heard(before, report, now)
-      and after.told == if order is :show(..) { after.schedule.current } else { none }
+      and after.has_heard(before, report, prices.current, now)
+      and after.told == if order is :show(..) { prices.current } else { none }
   }
 
   // **Old WAKEs.** An answer raises the count to the WAKE's number, so it's never answered again.
@@ -248,22 +250,20 @@ pub fn State.answer(
 
   // **A safe time.** A label is only told to show its current price, on a good battery.
   claim if result is some(:show(_, _, shown, _)) {
-    known is some(before)
-      and before.schedule.price_at(now)?.picture == shown
-      and report.millivolts >= 2400
+    known is some(before) and prices.current?.picture == shown and report.millivolts >= 2400
   }
 
   // **Whole and unmixed.** Pieces and SHOWs belong to the cheapest transfer that turns the picture
   // which the label reported into the one that it needs next.
   claim if (old self).is_valid() and result is some(order) and known is some(before) {
-    if before.price_to_send(report, now) is some(price) and report.millivolts >= 2400 {
-      reported = if before.recognizes(report, now) {
+    if before.price_to_send(report, prices) is some(price) and report.millivolts >= 2400 {
+      reported = if before.recognizes(report, prices.current) {
         (old @pictures).row((id, report.showing))
       } else {
         none
       }
 
-      has_started = before.schedule.price_at(now)?.picture == price.picture
+      has_started = prices.current?.picture == price.picture
       (old @pictures).row((id, price.picture)) is some(wanted)
         and order.carries(transfer.cheapest(reported, wanted, report), report, has_started)
         and transfer.cheapest(reported, wanted, report).delivers(reported, wanted)
@@ -275,7 +275,7 @@ pub fn State.answer(
 
   // **No label is left behind.** One with an old price gets at least a piece, or is told to show.
   claim if (old self).is_valid() and result is some(order) and known is some(before) {
-    is_behind = before.schedule.price_at(now) is some(price) and price.picture != report.showing
+    is_behind = prices.current is some(price) and price.picture != report.showing
     if is_behind and report.panel == before.panel and report.millivolts >= 2400 {
       order is :show(..) or (order is :receive(_, pieces) and not pieces.is_empty())
     }
@@ -283,23 +283,23 @@ pub fn State.answer(
 
   // A label that reports its current price's picture is no longer stale.
   claim if result is not none and known is some(before) and report.panel == before.panel {
-    if before.schedule.price_at(now)?.picture == report.showing {
-      @labels.row(id)?.is_stale_at(now) == false
+    if prices.current?.picture == report.showing {
+      @labels.row(id)?.is_stale_for(prices.current) == false
     }
   }
 
   // The ghosting rules go by the label's own count, and by the time of this waking.
   claim if result is some(:show(_, _, _, refresh)) and known is some(before) {
     limit = if quiet_hours.has(now) { 2 } else { 8 }
-    (refresh is :quick) == (report.ghosts < limit and before.recognizes(report, now))
+    (refresh is :quick) == (report.ghosts < limit and before.recognizes(report, prices.current))
   }
 
   claim if result is some(order) and known is some(before) {
     is_due = quiet_hours.has(now)
       and report.ghosts >= 3
-      and before.recognizes(report, now)
+      and before.recognizes(report, prices.current)
       and report.millivolts >= 2400
-    match before.price_to_send(report, now) {
+    match before.price_to_send(report, prices) {
       none => (order is :clean) == is_due
       some(price) => order is :receive(..) | :show(..)
         or (order is :clean) == (is_due and price.starts - now >= 60s)
@@ -308,11 +308,14 @@ pub fn State.answer(
 
   // A label that has collected a price wakes within a second of its start.
   claim if result is some(:sleep(seconds)) and known is some(before) and report.millivolts >= 2400 {
-    if before.price_to_send(report, now) is some(price) { 1s * (seconds - 1) < price.starts - now }
+    if before.price_to_send(report, prices) is some(price) {
+      1s * (seconds - 1) < price.starts - now
+    }
   }
 
   var label = try @labels.get(id)
-  if not label.hear(report, now) { return none }
+  ahead = Timeline(label.schedule, now)
+  if not label.hear(report, ahead.current, now) { return none }
 
   screen = Conditions {
     ghosts: report.ghosts,
@@ -320,17 +323,24 @@ pub fn State.answer(
     is_quiet_hour: quiet_hours.has(now),
   }
 
-  order = orders.choose(report, @next_update(id, label, report, now), screen)
-  if order is :show(..) { label.note_told_to_show() }
+  order = orders.choose(report, @next_update(id, label, ahead, report, now), screen)
+  if order is :show(..) { label.note_told_to_show(ahead.current) }
   @save(id, label)
   order
 }
 
 // A transfer is planned afresh at each waking, so there's no old plan to cancel when a price
 // changes.
-fn State.next_update(self, id: LabelId, label: Label, report: Report, now: Moment) -> Update? {
-  claim (result is none) == (label.next_price() is none)
-  claim if result is some(update) and label.next_price() is some((price, starts)) {
+fn State.next_update(
+  self,
+  id: LabelId,
+  label: Label,
+  prices: Timeline,
+  report: Report,
+  now: Moment,
+) -> Update? {
+  claim (result is none) == (label.next_price(prices) is none)
+  claim if result is some(update) and label.next_price(prices) is some((price, starts)) {
     confirmed = if label.confirmed is some(shown) {
       @pictures.row((id, shown.picture))
     } else {
@@ -343,7 +353,7 @@ fn State.next_update(self, id: LabelId, label: Label, report: Report, now: Momen
       and update.starts_in == starts.map(later => later - now)
   }
 
-  (price, starts) = try label.next_price()
+  (price, starts) = try label.next_price(prices)
   confirmed = label.confirmed.map(shown => @picture_of(id, shown))
   Update {
     picture: price.picture,
