@@ -2,7 +2,6 @@
 import tasks
 import server/rules
 import server/saved_state
-import ./rejection { Rejection }
 import ./state { State, database }
 
 // Runs until it's canceled. Wakings and listings go by the clock, so they don't wait for this.
@@ -20,7 +19,7 @@ pub fn catch_up() {
 
 // Makes a change to a state whose promotions are all up to date, as of that change's own time.
 // Updating them is saved first, so it lasts even if the change is refused.
-pub inline fn change(make: saved_state.Edit<State, (), Rejection>) {
+pub inline fn change<E: Copy + Owned>(make: saved_state.Edit<State, (), E>) {
   var is_made = false
   while not is_made {
     is_made = database.change(rules.no_caller(), (state, tx) => {

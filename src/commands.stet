@@ -42,6 +42,7 @@ pub fn run(line: [u8]) -> Text {
       add_draft(parse_name(name), parse_time(starts), parse_time(ends))
     ["OFFER", name, id, price, file] =>
       offer(parse_name(name), parse_id(id), parse_name(price), parse_picture(file))
+    ["LAUNCH", name] => launch(parse_name(name))
     ["DROP", name] => drop(parse_name(name), none)
     ["DROP", name, id] => drop(parse_name(name), parse_id(id))
     ["PROMOS"] => listing.promotions(database.state(), Clock.now())
@@ -98,6 +99,11 @@ fn offer(name: PromotionName, id: LabelId, price: PriceName, wanted: Picture) ->
 
   check_memory()
   calendar.change((state, _) => state.put_offer(name, id, price, wanted))
+  "OK"
+}
+
+fn launch(name: PromotionName) -> Text {
+  calendar.change((state, tx) => state.launch(name, tx.now))
   "OK"
 }
 

@@ -1,5 +1,6 @@
 // Tells staff what the labels show, and why one may be behind.
 import ./label { Label, LabelId }
+import ./promotion { Phase, Promotion }
 import ./rejection { Rejection }
 import ./schedule { Price }
 import ./state { State }
@@ -74,11 +75,15 @@ fn Entry.standing(self) -> Standing {
 
 pub fn format(entries: [Entry], now: Moment) -> Text { reply(entries.map(it => it.line(now))) }
 
-// Describes one label, and then each of its upcoming prices.
+// Describes one label, then its upcoming regular prices, and then its launched promotions.
 pub fn status(state: State, id: LabelId, now: Moment) -> Text {
   found = entry(id, state.label(id), now)
   upcoming = found.label.schedule.upcoming.map(price => "next={price.name} starts={price.starts}")
-  reply([found.line(now)] + upcoming)
+  promos = state.bookings(id)
+    .filter(it => not it.promotion.has_ended(now))
+    .sorted_by(it => it.promotion.starts)
+    .map(it => "promo={it.name} price={it.offer.price} {times(it.promotion)}")
+  reply([found.line(now)] + upcoming + promos)
 }
 
 fn reply(lines: [Text]) -> Text { (["OK {lines.size}"] + lines).join("\n") }
@@ -106,15 +111,18 @@ pub fn promotions(state: State, now: Moment) -> Text {
   var found = state.promotions.all().to_list()
   found.retain(((_, it)) => not it.has_ended(now))
   found.sort_by(((name, it)) => (it.starts, name[..]))
-  reply(
-    found.map(
-      ((
-        name,
-        it,
-      )) => "{name} draft labels={state.label_count(name)} starts={it.starts} ends={it.ends}"
-    )
-  )
+  reply(found.map(((name, it)) => {
+    "{name} {phase_name(it.phase_at(now))} labels={state.label_count(name)} {times(it)}"
+  }))
 }
+
+table phase_name(phase: Phase) -> Str {
+  :draft      => "draft"
+  :scheduled  => "scheduled"
+  :running(_) => "running"
+}
+
+fn times(promotion: Promotion) -> Text { "starts={promotion.starts} ends={promotion.ends}" }
 
 // ## Keys are secret
 
@@ -131,6 +139,8 @@ pub proof fn status_hides_the_key(one: State, other: State, id: LabelId, now: Mo
     (some(first), some(second)) => first.differs_only_in_key(second)
     (first, second) => first is none and second is none
   }
+
+  require identical(one.offers, other.offers), identical(one.promotions, other.promotions)
 
   claim status_outcome(one, id, now) == status_outcome(other, id, now)
 }

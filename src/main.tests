@@ -739,6 +739,74 @@ test "an offer needs a draft, a label and a picture of its size, and goes with D
   })
 }
 
+// The commands that make a draft, and offer each of the labels that price.
+fn draft(name: Str, starts: Moment, ends: Moment, ids: [u32], price: Int) -> List<Text> {
+  ["PROMO {name} {starts} {ends}"] + ids.map(id => offer(name, id, price))
+}
+
+fn launch(name: Str, starts: Moment, ends: Moment, ids: [u32], price: Int) {
+  run_all(draft(name, starts, ends, ids, price) + ["LAUNCH {name}"])
+}
+
+test "a launch names the lowest label that's unpriced or overlaps, and then changes nothing" {
+  with_server(() => {
+    run_all([1, 2, 3, 256].map(id => "ADD {id} 296 128 {key}"))
+    for id in [u32(1), 3] { set_price(id, 99) }
+    t = server_time()
+    expect command("SET 2 99 {upload(99)} {t + 50s}") == "OK"
+    launch("a", t + 100s, t + 200s, [3], 49)
+    run_all(draft("b", t + 199s, t + 300s, [256, 3, 2, 1], 39))
+    expect command("LAUNCH b") == "ERR unpriced 2"
+    set_price(2, 99)
+    expect command("LAUNCH b") == "ERR overlap 3"
+    expect untimed("PROMOS") == ["a scheduled labels=1", "b draft labels=4"]
+    expect listed("STATUS 1") == ["1 stale silent wants=99"]
+
+    expect command("DROP b 3") == "OK" and command("LAUNCH b") == "ERR unpriced 256"
+    run_all(["DROP b 256", "LAUNCH b"])
+    launch("c", t + 200s, t + 300s, [3], 29)
+    expect untimed("PROMOS")
+      == ["a scheduled labels=1", "b scheduled labels=2", "c scheduled labels=1"]
+
+    launch("d", t + 90s, t + 100s, [3], 19)
+    expect listed("STATUS 3")[1..] == [
+      "promo=d price=19 starts={t + 90s} ends={t + 100s}",
+      "promo=a price=49 starts={t + 100s} ends={t + 200s}",
+      "promo=c price=29 starts={t + 200s} ends={t + 300s}",
+    ]
+  })
+}
+
+test "a draft is launched once, if it has labels, and apart from their 16 upcoming prices" {
+  with_server(() => {
+    _ = showing(99)
+    t = server_time()
+    run_all(List.filled_by(16, n => "SET 1 {n} {upload(n)} {t + 1h * (n + 1)}"))
+    run_all(draft("x", t + 100s, t + 200s, [], 49))
+    expect command("LAUNCH x") == "ERR empty" and command("LAUNCH y") == "ERR missing"
+    run_all([offer("x", 1, 49), offer("x", 1, 39), "LAUNCH x"])
+    for line in [offer("x", 1, 29), "LAUNCH x"] { expect command(line) == "ERR launched" }
+    expect untimed("STATUS 1")[16..] == ["next=15", "promo=x price=39"]
+
+    skip_to(t + 100s)
+    expect command("DROP x 1") == "OK" and command("LAUNCH x") == "ERR launched"
+    expect untimed("PROMOS") == ["x running labels=0"]
+  })
+}
+
+test "a promotion that has just ended can't be launched or added to, and overlaps nothing" {
+  with_server(() => {
+    _ = showing(99)
+    t = server_time()
+    launch("a", t, t + 1m, [1], 49)
+    run_all(draft("b", t, t + 1m, [1], 39) + draft("c", t, t + 2m, [1], 29))
+    skip_to(t + 1m)
+    (line, reply) =
+      each(("LAUNCH b", "ERR missing"), (offer("b", 1, 19), "ERR missing"), ("LAUNCH c", "OK"))
+    expect command(line) == reply
+  })
+}
+
 // ## Secrets
 
 // Returns all that the staff are told, and the log, in a shop whose label has this key. Times are

@@ -1,5 +1,5 @@
 // The changes that promotions make to the saved data. Staff make theirs through `calendar.change`,
-// so those never find a promotion that has ended.
+// so those never find a promotion whose start or end has still to be saved.
 part of state
 
 const max_promotions = 200
@@ -20,6 +20,18 @@ OfferIndexes is store.Indexes<(LabelId, PromotionName), Offer> {
 spec fn State.has_valid_offers(self) -> Bool {
   every id: LabelId, name: PromotionName {
     if @offers.has((id, name)) { @labels.has(id) and @promotions.has(name) }
+  }
+}
+
+// Whether the label's offer in that promotion is in force at that moment.
+pub spec fn State.is_running(self, name: PromotionName, id: LabelId, moment: Moment) -> Bool {
+  @offers.has((id, name)) and @promotions.row(name) is some(it) and it.runs_at(moment)
+}
+
+// **One offer at a time.** No label has two running, whatever the clock says.
+spec fn State.has_no_overlaps(self) -> Bool {
+  every id: LabelId, one: PromotionName, other: PromotionName, moment: Moment {
+    if @is_running(one, id, moment) and @is_running(other, id, moment) { one == other }
   }
 }
 
@@ -46,6 +58,20 @@ pub fn State.label_count(self, name: PromotionName) -> Int {
 
 pub fn State.promotion(self, name: PromotionName) -> Promotion {
   @promotions.get(name) else fail Rejection.missing
+}
+
+pub fn State.bookings(self, id: LabelId) -> List<Booking> {
+  claim every it: Booking {
+    result.has(it)
+      == (@offers.row((id, it.name)) == it.offer
+        and @promotions.row(it.name) == it.promotion
+        and it.promotion.phase is not :draft)
+  }
+
+  @offers.all().under(id).to_list().filter_map((((_, name), offer)) => {
+    promotion = @promotions.get(name) else panic("a promotion's offers are removed with it")
+    if promotion.is_launched() { Booking { name, promotion, offer } } else { none }
+  })
 }
 
 // Whether nothing differs but this promotion's own row.
@@ -88,7 +114,9 @@ pub fn State.put_offer(
   price: PriceName,
   wanted: Picture,
 ) {
-  claim succeeds == ((old @promotions).has(name) and (old @labels).row(id)?.panel == wanted.panel)
+  claim succeeds
+    == ((old @promotions).row(name)?.phase == :draft
+      and (old @labels).row(id)?.panel == wanted.panel)
   claim if fails {
     identical(self, old self)
   } else {
@@ -99,13 +127,64 @@ pub fn State.put_offer(
   claim @differs_only_for(old self, id) and @offers.differs_only_at(old @offers, (id, name))
   claim identical(@labels, old @labels)
 
-  (_, label) = (@promotion(name), @label(id))
+  (draft, label) = (@promotion(name), @label(id))
   if wanted.panel != label.panel { fail Rejection.size }
+  if draft.is_launched() { fail Rejection.launched }
 
   offer = Offer { price, picture: wanted.fingerprint() }
   @remove_offer(name, id)
   @offers.put((id, name), offer)
   @pictures.put((id, offer.picture), wanted)
+}
+
+pub fn State.launch(edit self, name: PromotionName, now: Moment) {
+  claim succeeds == (old self).can_launch(name, now)
+
+  // **All or none.** A launch writes just one row, which every one of its offers goes by.
+  claim @differs_only_in_promotion(old self, name)
+  claim if fails { identical(self, old self) }
+  claim if succeeds and (old @promotions).row(name) is some(before) {
+    @promotions.row(name)
+      == Promotion { ..before, phase: if now < before.starts { :scheduled } else { :running(now) } }
+  }
+
+  draft = @promotion(name)
+  if draft.is_launched() { fail Rejection.launched }
+  ids = @labels_in(name)
+  if ids.is_empty() { fail Rejection.empty }
+
+  launched = draft.launched_at(now)
+  for id in ids {
+    if @fault(id, launched, now) is some(fault) { fail LabelAtFault { id, fault } }
+  }
+
+  @promotions.put(name, launched)
+}
+
+// Whether it's a draft with labels, each of which has a regular price and no offer that overlaps.
+spec fn State.can_launch(self, name: PromotionName, now: Moment) -> Bool {
+  draft = @promotions.row(name) else return false
+  has_labels = any id: LabelId { @offers.has((id, name)) }
+  draft.phase is :draft and has_labels and every id: LabelId {
+    if @offers.has((id, name)) { @is_free_for(id, draft.launched_at(now), now) }
+  }
+}
+
+spec fn State.is_free_for(self, id: LabelId, launched: Promotion, now: Moment) -> Bool {
+  @labels.row(id) is some(owner)
+    and owner.schedule.price_at(now) is not none
+    and every other: PromotionName {
+      if @offers.has((id, other)) and @promotions.row(other) is some(it) {
+        not it.overlaps(launched)
+      }
+    }
+}
+
+fn State.fault(self, id: LabelId, launched: Promotion, now: Moment) -> Fault? {
+  claim (result is none) == @is_free_for(id, launched, now)
+
+  if @labels.get(id)?.schedule.latest_started(now) is none { return :unpriced }
+  if @bookings(id).any(it => it.promotion.overlaps(launched)) { :overlap } else { none }
 }
 
 pub fn State.drop_offer(edit self, name: PromotionName, id: LabelId) {
@@ -128,10 +207,12 @@ pub fn State.drop_promotion(edit self, name: PromotionName) {
 
 // ## What time does
 
-// A promotion whose end has come, but hasn't been saved.
-pub fn State.due_promotion(self, now: Moment) -> PromotionName? {
-  due = @promotions.all().to_list().filter(((_, it)) => it.has_ended(now))
-  (try due.min_by(((_, it)) => it.ends)).0
+// The earliest promotion whose start or end has come, but hasn't been saved.
+pub fn State.due_promotion(self, now: Moment) -> (PromotionName, Promotion)? {
+  due = @promotions.all()
+    .to_list()
+    .filter(((_, it)) => it.has_ended(now) or it.phase_at(now) != it.phase)
+  due.min_by(((_, it)) => it.ends)
 }
 
 // Brings one promotion up to date, or returns false if they all are. Many together could be too
@@ -144,8 +225,20 @@ pub fn State.advance_a_promotion(edit self, now: Moment) -> Bool {
     }
   }
 
-  name = @due_promotion(now) else return false
-  @remove_promotion(name)
+  // It never starts or ends an offer early.
+  claim every name: PromotionName, id: LabelId, moment: Moment {
+    if moment >= now {
+      @is_running(name, id, moment) == (old self).is_running(name, id, moment)
+    }
+  }
+
+  (name, due) = @due_promotion(now) else return false
+  if due.has_ended(now) {
+    @remove_promotion(name)
+  } else {
+    @promotions.put(name, Promotion { ..due, phase: due.phase_at(now) })
+  }
+
   true
 }
 

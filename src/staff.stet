@@ -5,7 +5,7 @@ import server/auth_throttle
 import server/config
 import server/listener
 import ./commands
-import ./rejection { Rejection }
+import ./rejection { LabelAtFault, Rejection }
 
 const max_sign_in_size = 512        // The longest token takes 500 bytes.
 const max_command_size = 256 << 10  // The largest picture takes 171 KiB in base64.
@@ -56,6 +56,7 @@ fn run_commands(edit connection: listener.Connection) {
     reply = commands.run(line) catch e {
       match e {
         Rejection(reason) => "ERR {reason.name}"
+        LabelAtFault(found) => "ERR {found.fault.name} {found.id}"
         error.Error(failure) => {
           Log.line("can't save a command: {failure}")
           "ERR down"

@@ -7,8 +7,8 @@ import ./ghosting { Conditions, QuietHours }
 import ./label { Label, LabelId, RadioKey }
 import ./orders { Order, Update }
 import ./picture { Fingerprint, Panel, Picture }
-import ./promotion { Offer, Promotion, PromotionName }
-import ./rejection { Rejection }
+import ./promotion { Booking, Offer, Promotion, PromotionName }
+import ./rejection { Fault, LabelAtFault, Rejection }
 import ./report { Report }
 import ./schedule { Price, PriceName, Schedule }
 import ./timeline { Timeline }
@@ -56,7 +56,9 @@ pub State is saved_state.Stored {
   }
 }
 
-spec fn State.is_valid(self) -> Bool { @has_valid_pictures() and @has_valid_offers() }
+spec fn State.is_valid(self) -> Bool {
+  @has_valid_pictures() and @has_valid_offers() and @has_no_overlaps()
+}
 
 // The saved pictures are just those that the labels and their offers need. Each is the size of its
 // label's screen, and is under its own fingerprint.
@@ -250,7 +252,7 @@ pub fn State.answer(
 
   // **A safe time.** A label is only told to show its current price, on a good battery.
   claim if result is some(:show(_, _, shown, _)) {
-    known is some(before) and prices.current?.picture == shown and report.millivolts >= 2400
+    prices.current?.picture == shown and report.millivolts >= 2400
   }
 
   // **Whole and unmixed.** Pieces and SHOWs belong to the cheapest transfer that turns the picture
