@@ -110,7 +110,11 @@ fn launch(name: PromotionName) -> Text {
 fn drop(name: PromotionName, only: LabelId?) -> Text {
   calendar.change((state, tx) => {
     tx.allow_when_full()
-    if only is some(id) { state.drop_offer(name, id) } else { state.drop_promotion(name) }
+    if only is some(id) {
+      state.drop_offer(name, id, tx.now)
+    } else {
+      state.drop_promotion(name, tx.now)
+    }
   })
 
   "OK"

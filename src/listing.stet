@@ -4,6 +4,7 @@ import ./promotion { Phase, Promotion }
 import ./rejection { Rejection }
 import ./schedule { Price }
 import ./state { State }
+import ./timeline { Offers }
 
 const silent_after = 10m  // A label should have woken ten times by then.
 
@@ -13,12 +14,12 @@ type Health = ok | silent | wrong_size | low_battery
 pub data Entry { id: LabelId, label: Label, current: Price? }
 
 // A price starts on time even if its label never wakes, so the saved schedule may be behind.
-fn entry(id: LabelId, take label: Label, now: Moment) -> Entry {
+fn entry(id: LabelId, take label: Label, offers: Offers, now: Moment) -> Entry {
   claim result.id == id
     and result.label.is_stale(result.current) == (old label).is_stale_for(result.current)
-  claim result.current == (old label).schedule.price_at(now)
+  claim result.current == offers.price_at((old label).schedule, now)
 
-  current = label.schedule.latest_started(now)
+  current = offers.price_at(label.schedule, now)
   label.schedule.advance(now)
   Entry { id, label, current }
 }
@@ -28,12 +29,15 @@ pub fn all_labels(state: State, now: Moment) -> List<Entry> {
   claim every listed in result {
     state.labels.row(listed.id) is some(saved)
       and listed.label.is_stale(listed.current) == saved.is_stale_for(listed.current)
-      and listed.current == saved.schedule.price_at(now)
+      and listed.current == state.offers_for(listed.id).price_at(saved.schedule, now)
   }
 
   // A listing holds just one copy of each label, since that's all that memory is kept free for.
   var entries = List<Entry>()
-  for (id, label) in take state.labels.all().to_list() { entries.push(entry(id, label, now)) }
+  for (id, label) in take state.labels.all().to_list() {
+    entries.push(entry(id, label, state.offers_for(id), now))
+  }
+
   entries
 }
 
@@ -44,15 +48,16 @@ pub fn stale_labels(state: State, now: Moment) -> List<Entry> {
   claim every id: LabelId {
     result.any(listed => listed.id == id)
       == (state.labels.row(id) is some(saved)
-        and (saved.is_stale_for(saved.schedule.price_at(now))
-          or saved.schedule.price_at(now) is none))
+        and (saved.is_stale_for(state.offers_for(id).price_at(saved.schedule, now))
+          or state.offers_for(id).price_at(saved.schedule, now) is none))
   }
 
   // **Old prices.** A label is only left off if its own latest report was of its current price's
   // picture, and it hasn't since been told to show another.
   claim every id: LabelId {
     if state.labels.row(id) is some(saved) and not result.any(listed => listed.id == id) {
-      saved.schedule.price_at(now) is some(price)
+      state.offers_for(id).price_at(saved.schedule, now) is some(price)
+        and state.is_due(id, price.picture, now)
         and saved.last_waking?.report.showing == price.picture
         and (saved.told is none or saved.told?.picture == price.picture)
     }
@@ -77,9 +82,10 @@ pub fn format(entries: [Entry], now: Moment) -> Text { reply(entries.map(it => i
 
 // Describes one label, then its upcoming regular prices, and then its launched promotions.
 pub fn status(state: State, id: LabelId, now: Moment) -> Text {
-  found = entry(id, state.label(id), now)
+  offers = state.offers_for(id)
+  found = entry(id, state.label(id), offers, now)
   upcoming = found.label.schedule.upcoming.map(price => "next={price.name} starts={price.starts}")
-  promos = state.bookings(id)
+  promos = offers.bookings
     .filter(it => not it.promotion.has_ended(now))
     .sorted_by(it => it.promotion.starts)
     .map(it => "promo={it.name} price={it.offer.price} {times(it.promotion)}")
@@ -127,10 +133,16 @@ fn times(promotion: Promotion) -> Text { "starts={promotion.starts} ends={promot
 // ## Keys are secret
 
 // A label's line, in any listing, is the same whatever its key is.
-pub proof fn line_hides_the_key(id: LabelId, one: Label, other: Label, now: Moment) {
+pub proof fn line_hides_the_key(
+  id: LabelId,
+  one: Label,
+  other: Label,
+  offers: Offers,
+  now: Moment,
+) {
   require one.differs_only_in_key(other)
 
-  claim entry(id, one, now).line(now) == entry(id, other, now).line(now)
+  claim entry(id, one, offers, now).line(now) == entry(id, other, offers, now).line(now)
 }
 
 // So is the reply to STATUS, or its refusal.
@@ -140,7 +152,7 @@ pub proof fn status_hides_the_key(one: State, other: State, id: LabelId, now: Mo
     (first, second) => first is none and second is none
   }
 
-  require identical(one.offers, other.offers), identical(one.promotions, other.promotions)
+  require one.offers_for(id) == other.offers_for(id)
 
   claim status_outcome(one, id, now) == status_outcome(other, id, now)
 }

@@ -3,6 +3,7 @@ import codec
 import json
 import random
 import tasks
+import time
 import server/scenarios {
   checkpoint, move_clock, power_loss, send_sigterm, set_disk_fault, start, udp_connect_to, wait,
   write_bytes,
@@ -804,6 +805,148 @@ test "a promotion that has just ended can't be launched or added to, and overlap
     (line, reply) =
       each(("LAUNCH b", "ERR missing"), (offer("b", 1, 19), "ERR missing"), ("LAUNCH c", "OK"))
     expect command(line) == reply
+  })
+}
+
+// Wakes a label until it's told to sleep, and returns for how long.
+fn settle(edit device: Device) -> Duration {
+  for _ in 0..10 {
+    if download(edit device).strip_prefix("sleep ") is some(seconds) {
+      return 1s * (seconds.to_int() else panic("it's a number"))
+    }
+  }
+
+  panic("it never sleeps")
+}
+
+fn confirm(edit device: Device, price: Int) {
+  _ = settle(edit device)
+  expect device.screen == pixels(price)
+}
+
+fn price_since(id: u32) -> Moment {
+  status = command("STATUS {id}")
+  field = status.words().filter_map(word => word.strip_prefix("since="))[0]
+  time.parse(field) else panic("it's a time")
+}
+
+test "an offer is sent ahead once it's launched, and so is the regular price that follows it" {
+  with_server(() => {
+    var device = showing(19)
+    _ = showing(29, id: 2)
+    t = server_time()
+    run_all(draft("week", t + 10s, t + 20s, [1], 14) + [offer("week", 2, 24)])
+    expect untimed("PROMOS") == ["week draft labels=2"] and wake(edit device) == ["sleep 60"]
+    expect command("LAUNCH week") == "OK" and untimed("PROMOS") == ["week scheduled labels=2"]
+    confirm(edit device, 19)
+    expect listed("STALE").is_empty()
+    skip_to(t + 8500ms)
+    expect wake(edit device) == ["sleep 2"]
+
+    skip_to(t + 10s)
+    expect listed("STALE") == ["1 stale ok shows=19 wants=14", "2 stale ok shows=29 wants=24"]
+    expect untimed("PROMOS") == ["week running labels=2"] and price_since(2) == t + 10s
+    expect wake(edit device) == ["show patch"]
+    confirm(edit device, 14)
+    skip_to(t + 18_500ms)
+    expect wake(edit device) == ["sleep 2"]
+
+    skip_to(t + 20s)
+    expect listed("STALE") == ["1 stale ok shows=14 wants=19"] and listed("PROMOS").is_empty()
+    expect wake(edit device) == ["show patch"] and device.screen == pixels(19)
+  })
+}
+
+test "regular prices carry on under an offer, which ends even while the server is stopped" {
+  with_server(() => {
+    var device = showing(19)
+    t = server_time()
+    launch("week", t, t + 20s, [1], 14)
+    confirm(edit device, 14)
+    set_price(1, 21)
+    expect command("SET 1 23 {upload(23)} {t + 15s}") == "OK" and listed("STALE").is_empty()
+    (on_offer, promo) = ("1 current ok shows=14 wants=14", "promo=week price=14")
+    expect untimed("STATUS 1") == [on_offer, "next=23", promo]
+
+    confirm(edit device, 14)
+    held = device.pieces.values().flat_map(piece => piece)
+    expect firmware.patched(device.screen, 296, held) == pixels(23)
+    expect command("CANCEL 1") == "OK" and untimed("STATUS 1") == [on_offer, promo]
+
+    send_sigterm()
+    wait(30s)
+    start([])
+    wait(each(0s, 2s))  // The end is saved in between.
+    expect listed("STATUS 1") == ["1 stale ok shows=14 wants=21"] and price_since(1) == t + 20s
+    confirm(edit device, 21)
+  })
+}
+
+test "one offer follows another with nothing between, and a weak label is stale since the last" {
+  with_server(() => {
+    var device = showing(19), weak = showing(19, id: 2)
+    t = server_time()
+    launch("b", t + 10s, t + 15s, [1, 2], 12)
+    launch("a", t + 5s, t + 10s, [1, 2], 14)
+    for (price, starts) in [(14, 5s), (12, 10s), (19, 15s)] {
+      before = copy device.screen
+      wait(settle(edit device))
+      expect device.screen == before and server_time() < t + starts + 1200ms
+      expect wake(edit device) == ["show patch"] and device.screen == pixels(price)
+      confirm(edit weak, 14)
+      weak.millivolts = 2399
+    }
+
+    confirm(edit device, 19)
+    expect listed("STALE") == ["2 stale low_battery shows=14 wants=19"]
+    expect price_since(2) == t + 15s
+  })
+}
+
+test "a late launch takes effect at once, and so does dropping or removing a label" {
+  with_server(() => {
+    var devices = [u32(1), 2, 3].map(id => showing(19, id))
+    t = server_time()
+    run_all(draft("late", t - 60s, t + 600s, [1, 2, 3], 14))
+    skip_to(t + 2s)
+    expect command("LAUNCH late") == "OK"
+    launched = price_since(1)
+    expect t + 2s <= launched < t + 2200ms and price_since(3) == launched
+    expect listed("STALE") == [1, 2, 3].map(id => "{id} stale ok shows=19 wants=14")
+    for edit device in devices { confirm(edit device, 14) }
+
+    skip_to(t + 5s)
+    expect command("DROP late 1") == "OK" and t + 5s <= price_since(1) < t + 5200ms
+    expect listed("STALE") == ["1 stale ok shows=14 wants=19"]
+    run_all(["REMOVE 2", "ADD 2 296 128 {key}"])
+    expect listed("STATUS 2") == ["2 unpriced silent"]
+    expect untimed("PROMOS") == ["late running labels=1"]
+    expect command("DROP late") == "OK" and listed("STATUS 3") == ["3 stale ok shows=14 wants=19"]
+
+    // Dropping an offer that never ran doesn't move `since`.
+    dropped = price_since(3)
+    launch("late", t + 1h, t + 2h, [3], 14)
+    expect command(each("DROP late", "DROP late 3")) == "OK" and price_since(3) == dropped
+  })
+}
+
+test "setting the clock back doesn't undo an offer's start or its end" {
+  with_server(() => {
+    var device = showing(19)
+    t = server_time()
+    launch("a", t + 1m, t + 2m, [1], 14)
+    wait(62s)  // Each may take a second to be saved.
+    skip_to(t)
+    confirm(edit device, 14)
+    expect untimed("PROMOS") == ["a running labels=1"]
+    run_all(draft("b", t, t + 30s, [1], 12))
+    expect command("LAUNCH b") == "ERR overlap 1"
+
+    wait(122s)
+    skip_to(t + 1m)
+    confirm(edit device, 19)
+    set_price(1, 21)
+    expect price_since(1) < server_time()
   })
 }
 

@@ -28,6 +28,15 @@ pub spec fn State.is_running(self, name: PromotionName, id: LabelId, moment: Mom
   @offers.has((id, name)) and @promotions.row(name) is some(it) and it.runs_at(moment)
 }
 
+// Whether that's the picture of an offer that's running, or of the regular price if none is.
+pub spec fn State.is_due(self, id: LabelId, shown: Fingerprint, moment: Moment) -> Bool {
+  is_regular = @labels.row(id) is some(owner) and owner.schedule.price_at(moment)?.picture == shown
+  has_no_offer = every name: PromotionName { not @is_running(name, id, moment) }
+  (is_regular and has_no_offer) or any name: PromotionName {
+    @is_running(name, id, moment) and @offers.row((id, name))?.picture == shown
+  }
+}
+
 // **One offer at a time.** No label has two running, whatever the clock says.
 spec fn State.has_no_overlaps(self) -> Bool {
   every id: LabelId, one: PromotionName, other: PromotionName, moment: Moment {
@@ -60,7 +69,11 @@ pub fn State.promotion(self, name: PromotionName) -> Promotion {
   @promotions.get(name) else fail Rejection.missing
 }
 
-pub fn State.bookings(self, id: LabelId) -> List<Booking> {
+pub fn State.offers_for(self, id: LabelId) -> Offers {
+  Offers { bookings: @bookings(id), resumed: @resumed.get(id) }
+}
+
+fn State.bookings(self, id: LabelId) -> List<Booking> {
   claim every it: Booking {
     result.has(it)
       == (@offers.row((id, it.name)) == it.offer
@@ -132,7 +145,7 @@ pub fn State.put_offer(
   if draft.is_launched() { fail Rejection.launched }
 
   offer = Offer { price, picture: wanted.fingerprint() }
-  @remove_offer(name, id)
+  @remove_offer(name, id, stopped: none)
   @offers.put((id, name), offer)
   @pictures.put((id, offer.picture), wanted)
 }
@@ -187,27 +200,27 @@ fn State.fault(self, id: LabelId, launched: Promotion, now: Moment) -> Fault? {
   if @bookings(id).any(it => it.promotion.overlaps(launched)) { :overlap } else { none }
 }
 
-pub fn State.drop_offer(edit self, name: PromotionName, id: LabelId) {
-  claim fails == not (old @offers).has((id, name))
+pub fn State.drop_offer(edit self, name: PromotionName, id: LabelId, now: Moment) {
+  claim succeeds == ((old @promotions).has(name) and (old @offers).has((id, name)))
   claim if fails { identical(self, old self) } else { not @offers.has((id, name)) }
   claim @differs_only_for(old self, id) and @offers.differs_only_at(old @offers, (id, name))
   claim identical(@labels, old @labels)
 
   if not @offers.has((id, name)) { fail Rejection.missing }
-  @remove_offer(name, id)
+  @remove_offer(name, id, @promotion(name).stops_at(now))
 }
 
-pub fn State.drop_promotion(edit self, name: PromotionName) {
+pub fn State.drop_promotion(edit self, name: PromotionName, now: Moment) {
   claim fails == not (old @promotions).has(name)
   claim if fails { identical(self, old self) } else { @lacks_only(old self, name) }
 
-  if not @promotions.has(name) { fail Rejection.missing }
-  @remove_promotion(name)
+  @remove_promotion(name, @promotion(name).stops_at(now))
 }
 
 // ## What time does
 
-// The earliest promotion whose start or end has come, but hasn't been saved.
+// A promotion whose start or end has come, but hasn't been saved. They come in the order of their
+// ends, so that `resumed` is left with each label's latest.
 pub fn State.due_promotion(self, now: Moment) -> (PromotionName, Promotion)? {
   due = @promotions.all()
     .to_list()
@@ -234,7 +247,7 @@ pub fn State.advance_a_promotion(edit self, now: Moment) -> Bool {
 
   (name, due) = @due_promotion(now) else return false
   if due.has_ended(now) {
-    @remove_promotion(name)
+    @remove_promotion(name, due.stops_at(now))
   } else {
     @promotions.put(name, Promotion { ..due, phase: due.phase_at(now) })
   }
@@ -254,17 +267,19 @@ spec fn State.lacks_only(self, before: State, name: PromotionName) -> Bool {
     }
 }
 
-fn State.remove_promotion(edit self, name: PromotionName) {
+fn State.remove_promotion(edit self, name: PromotionName, stopped: Moment?) {
   claim @lacks_only(old self, name)
 
-  for id in @labels_in(name) { @remove_offer(name, id) }
+  for id in @labels_in(name) { @remove_offer(name, id, stopped) }
   @promotions.remove(name)
 }
 
-// Its picture goes too, unless the label still needs that.
-fn State.remove_offer(edit self, name: PromotionName, id: LabelId) {
+// Its picture goes too, unless the label still needs that. `stopped` is none if it never ran.
+fn State.remove_offer(edit self, name: PromotionName, id: LabelId, stopped: Moment?) {
   offer = @offers.get((id, name)) else return
   @offers.remove((id, name))
+  if stopped is some(moment) { @resumed.put(id, moment) }
+
   is_needed = @labels.get(id) is some(owner) and owner.pictures().has(offer.picture)
   if not (is_needed or @has_offer_of(id, offer.picture)) { @pictures.remove((id, offer.picture)) }
 }

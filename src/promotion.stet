@@ -1,6 +1,6 @@
 // A promotion gives many labels another price for a while.
 import ./picture { Fingerprint }
-import ./schedule { PriceName }
+import ./schedule { Price, PriceName }
 
 pub type PromotionName = PriceName
 
@@ -26,6 +26,11 @@ pub fn Promotion.launched_at(self, now: Moment) -> Promotion {
   Promotion { ..self, phase: if @starts <= now { :running(now) } else { :scheduled } }
 }
 
+// When it stops running if it's removed now, or none if it hasn't begun.
+pub fn Promotion.stops_at(self, now: Moment) -> Moment? {
+  if @phase_at(now) is :running(_) { min(now, @ends) } else { none }
+}
+
 // Whether its offers are in force at that moment.
 pub spec fn Promotion.runs_at(self, moment: Moment) -> Bool {
   moment < @ends and (@phase is :running(_) or (@phase is :scheduled and @starts <= moment))
@@ -47,3 +52,12 @@ fn Promotion.starts_before(self, moment: Moment) -> Bool {
 
 // An offer whose promotion has been launched.
 pub data Booking { name: PromotionName, promotion: Promotion, offer: Offer }
+
+// Returns none unless it's running.
+pub fn Booking.price_at(self, moment: Moment) -> Price? {
+  claim (result is not none) == @promotion.runs_at(moment)
+
+  if @promotion.has_ended(moment) { return none }
+  :running(since) = @promotion.phase_at(moment) else return none
+  Price { name: @offer.price, picture: @offer.picture, starts: since }
+}

@@ -11,7 +11,7 @@ import ./promotion { Booking, Offer, Promotion, PromotionName }
 import ./rejection { Fault, LabelAtFault, Rejection }
 import ./report { Report }
 import ./schedule { Price, PriceName, Schedule }
-import ./timeline { Timeline }
+import ./timeline { Offers, Timeline }
 import ./transfer
 
 const max_labels = 50_000
@@ -27,6 +27,8 @@ pub type State {
   // These are apart from the labels too, so a promotion never writes a regular price's row.
   pub readonly offers: store.Table<(LabelId, PromotionName), Offer, store.InMemory, OfferIndexes> =
     store.Table(),
+  // When each label last went back to its regular price, after an offer that's now gone.
+  resumed: store.Table<LabelId, Moment> = store.Table(),
 }
 
 pub State is store.Tables
@@ -99,6 +101,7 @@ pub fn State.label(self, id: LabelId) -> Label { @labels.get(id) else fail Rejec
 // saved count that may differ is the one for the key that this label had.
 spec fn State.differs_only_for(self, before: State, id: LabelId) -> Bool {
   keeps_offers = identical(@promotions, before.promotions)
+    and @resumed.differs_only_at(before.resumed, id)
     and every other: LabelId, name: PromotionName {
       other == id or @offers.row((other, name)) == before.offers.row((other, name))
     }
@@ -141,6 +144,7 @@ pub fn State.remove_label(edit self, id: LabelId) {
   for key in @offers.all().under(id).keys() { @offers.remove(key) }
   for key in @pictures.all().under(id).keys() { @pictures.remove(key) }
   @counts.put((id, picture.fingerprint_of(label.key)), label.count())
+  @resumed.remove(id)
   @labels.remove(id)
 }
 
@@ -197,7 +201,10 @@ pub fn State.set_price(
   match starts {
     some(later) =>
       label.schedule.set_later(Price { name, picture: fingerprint, starts: later }, now)
-    none => label.schedule.set_now(name, fingerprint, now)
+    none => {
+      label.schedule.set_now(name, fingerprint, now)
+      @resumed.remove(id)  // That came before this price, even if the clock has been set back.
+    }
   }
 
   @pictures.put((id, fingerprint), wanted)
@@ -234,7 +241,7 @@ pub fn State.answer(
 ) -> Order? {
   // Just the new reports of known labels are answered. Each is recorded, along with any SHOW.
   spec known = (old @labels).row(id)
-  spec prices = Timeline(known?.schedule else Schedule(), now)
+  spec prices = (old self).offers_for(id).timeline(known?.schedule else Schedule(), now)
   claim (result is not none) == (known is some(before) and before.is_news(report))
   claim if result is none { identical(self, old self) }
   claim @differs_only_for(old self, id)
@@ -254,6 +261,9 @@ pub fn State.answer(
   claim if result is some(:show(_, _, shown, _)) {
     prices.current?.picture == shown and report.millivolts >= 2400
   }
+
+  // **No offer out of its time.** That's a running offer, or the regular price if it has none.
+  claim if result is some(:show(_, _, shown, _)) { (old self).is_due(id, shown, now) }
 
   // **Whole and unmixed.** Pieces and SHOWs belong to the cheapest transfer that turns the picture
   // which the label reported into the one that it needs next.
@@ -316,7 +326,7 @@ pub fn State.answer(
   }
 
   var label = try @labels.get(id)
-  ahead = Timeline(label.schedule, now)
+  ahead = @offers_for(id).timeline(label.schedule, now)
   if not label.hear(report, ahead.current, now) { return none }
 
   screen = Conditions {

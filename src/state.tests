@@ -45,8 +45,8 @@ test "an offer's picture is kept only while an offer or a regular price needs it
   state.offer_pixels("d", 40)
   state.set_pixels(1, 50)
   expect state.saved_pixels() == [10, 30, 40, 50]
-  state.drop_promotion("a")
-  state.drop_offer("b", 1)
+  state.drop_promotion("a", at(0))
+  state.drop_offer("b", 1, at(0))
   expect state.saved_pixels() == [30, 40, 50]
   expect state.advance_a_promotion(at(2)) and state.saved_pixels() == [40, 50]
   state.remove_label(1)

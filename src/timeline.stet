@@ -1,17 +1,52 @@
-// The prices that one label has to show, from some moment on.
+// Lays a label's offers over its regular prices, to give the prices that it has to show.
+import ./promotion { Booking }
 import ./schedule { Price, Schedule }
 
+// Each price's `starts` is when it last became current, or when it will.
 pub type Timeline { pub readonly current: Price?, pub readonly upcoming: List<Price> }
   // The upcoming prices are in the order that they start.
   claim every later in 0..@upcoming.size, earlier in 0..later {
     @upcoming[earlier].starts <= @upcoming[later].starts
   }
 
-pub fn Timeline.new(regular: Schedule, now: Moment) -> Timeline {
-  claim result.current == regular.price_at(now) and result.upcoming == regular.prices_after(now)
+// One label's launched offers. `resumed` is when the last one that's gone stopped running.
+pub data Offers { bookings: List<Booking>, resumed: Moment? }
 
-  Timeline {
-    current: regular.latest_started(now),
-    upcoming: regular.upcoming.filter(price => price.starts > now),
+pub fn Offers.price_at(self, regular: Schedule, moment: Moment) -> Price? {
+  if @bookings.filter_map(it => it.price_at(moment)).first() is some(offered) { return offered }
+
+  var price = try regular.latest_started(moment)
+  last_end = @bookings.map(it => it.promotion.ends).filter(ends => ends <= moment).max()
+  if (last_end else @resumed) is some(uncovered) { price.starts = max(price.starts, uncovered) }
+  price
+}
+
+pub fn Offers.timeline(self, regular: Schedule, now: Moment) -> Timeline {
+  claim result.current == @price_at(regular, now)
+
+  // A price is only upcoming if it will be current, so one that's wholly hidden is never sent.
+  claim every price in result.upcoming {
+    price.starts > now and @price_at(regular, price.starts)?.picture == price.picture
   }
+
+  // No change of picture is missed, or late.
+  claim every moment: Moment {
+    if moment > now and @price_at(regular, moment) is some(due) {
+      result.current?.picture == due.picture
+        or result.upcoming.any(price => price.starts <= moment and price.picture == due.picture)
+    }
+  }
+
+  var upcoming = @changes(regular)
+    .filter(starts => starts > now)
+    .filter_map(starts => @price_at(regular, starts).map(price => Price { ..price, starts }))
+  upcoming.sort_by(price => price.starts)
+  Timeline { current: @price_at(regular, now), upcoming }
+}
+
+// The moments at which the price may change.
+fn Offers.changes(self, regular: Schedule) -> List<Moment> {
+  regular.upcoming.map(price => price.starts)
+    + @bookings.map(it => it.promotion.starts)
+    + @bookings.map(it => it.promotion.ends)
 }
