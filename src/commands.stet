@@ -46,6 +46,7 @@ pub fn run(line: [u8]) -> Text {
     ["DROP", name] => drop(parse_name(name), none)
     ["DROP", name, id] => drop(parse_name(name), parse_id(id))
     ["PROMOS"] => listing.promotions(database.state(), Clock.now())
+    ["READY", name] => ready(parse_name(name))
     else => fail Rejection.unknown
   }
 }
@@ -139,6 +140,11 @@ fn list(only_stale: Bool) -> Text {
 
     listing.format(entries, now)
   }) else fail Rejection.busy
+}
+
+fn ready(name: PromotionName) -> Text {
+  (state, now) = (database.state(), Clock.now())
+  cores.compute(() => listing.readiness(state, name, now)) else fail Rejection.busy
 }
 
 // ## Arguments

@@ -23,6 +23,8 @@ pub type Label {
   pub readonly told: Price? = none,
   // The number of the last waking that was heard before it was removed and added again.
   pub readonly earlier_count: u32 = 0,
+  // Whether it has been sent no pieces since that waking. Older data doesn't say.
+  pub readonly was_sent_no_pieces: Bool = false,
 }
   // Only the label's own latest word confirms a picture.
   claim if @confirmed is some(price) { @last_waking?.report.showing == price.picture }
@@ -96,7 +98,7 @@ pub spec fn Label.has_heard(
 pub fn Label.hear(edit self, report: Report, current: Price?, now: Moment) -> Bool {
   claim result == (old self).is_news(report)
   claim if result {
-    @has_heard(old self, report, current, now) and @told is none
+    @has_heard(old self, report, current, now) and @told is none and @was_sent_no_pieces
   } else {
     identical(self, old self)
   }
@@ -106,6 +108,7 @@ pub fn Label.hear(edit self, report: Report, current: Price?, now: Moment) -> Bo
   @confirmed = @recognized_prices(current)
     .first_where(price => price.picture == report.showing and report.panel == @panel)
   @told = none
+  @was_sent_no_pieces = true
   @last_waking = Waking { at: now, report }
   true
 }
@@ -144,6 +147,8 @@ pub fn Label.next_price(self, prices: Timeline) -> (Price, Moment?)? {
 }
 
 pub fn Label.note_told_to_show(edit self, price: Price?) { @told = price }
+
+pub fn Label.note_sent_pieces(edit self) { @was_sent_no_pieces = false }
 
 // Whether staff gave a size that isn't the label's own, so that its pictures would come out
 // garbled.

@@ -1,6 +1,7 @@
 // Tells staff what the labels show, and why one may be behind.
 import ./label { Label, LabelId }
-import ./promotion { Phase, Promotion }
+import ./picture { Fingerprint }
+import ./promotion { Phase, Promotion, PromotionName }
 import ./rejection { Rejection }
 import ./schedule { Price }
 import ./state { State }
@@ -10,6 +11,7 @@ const silent_after = 10m  // A label should have woken ten times by then.
 
 type Standing = current | stale | unpriced
 type Health = ok | silent | wrong_size | low_battery
+type Stage = waiting | loaded | showing
 
 pub data Entry { id: LabelId, label: Label, current: Price? }
 
@@ -129,6 +131,45 @@ table phase_name(phase: Phase) -> Str {
 }
 
 fn times(promotion: Promotion) -> Text { "starts={promotion.starts} ends={promotion.ends}" }
+
+// Says how far each of a promotion's labels has got with its offer.
+pub fn readiness(state: State, name: PromotionName, now: Moment) -> Text {
+  if state.promotion(name).has_ended(now) { fail Rejection.missing }
+  reply(state.labels_in(name).map(id => {
+    label = state.labels.get(id) else panic("a label's offers are removed with it")
+    offer = state.offers.get((id, name)) else panic("it's in the promotion")
+    "{id} {offer.price} {stage(state, id, label, offer.picture).name} {health(label, now).name}"
+  }))
+}
+
+fn stage(state: State, id: LabelId, label: Label, offered: Fingerprint) -> Stage {
+  spec latest = label.last_waking?.report
+  claim (result is :showing)
+    == (latest?.panel == label.panel
+      and latest?.showing == offered
+      and (label.told is none or label.told?.picture == offered))
+  claim if result is not :showing
+      and latest is some(report)
+      and report.panel == label.panel
+      and label.was_sent_no_pieces {
+    needed = state.transfer_to(offered, id, label, report)
+    (result is :loaded)
+      == (report.transfer == needed.id and 96 * Int(report.first_missing) >= needed.body.size)
+  } else {
+    result is not :loaded
+  }
+
+  report = label.last_waking?.report else return :waiting
+  if label.has_wrong_panel() { return :waiting }
+
+  was_told_another = label.told is some(told) and told.picture != offered
+  if report.showing == offered and not was_told_another { return :showing }
+
+  // A label that has a whole transfer is only sent pieces of another, which displace it.
+  is_loaded =
+    label.was_sent_no_pieces and state.transfer_to(offered, id, label, report).is_whole_in(report)
+  if is_loaded { :loaded } else { :waiting }
+}
 
 // ## Keys are secret
 

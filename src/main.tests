@@ -730,6 +730,7 @@ test "an offer needs a draft, a label and a picture of its size, and goes with D
 
     run_all([offer("x", 1, 49), offer("x", 1, 39), offer("x", 2, 49), offer("y", 2, 49)])
     expect untimed("PROMOS") == ["x draft labels=2", "y draft labels=1"]
+    expect listed("READY x") == ["1 39 waiting silent", "2 49 waiting silent"]
     run_all(["REMOVE 2", "ADD 2 296 128 {key}"])
     expect untimed("PROMOS") == ["x draft labels=1", "y draft labels=0"]
     expect command("DROP x 1") == "OK" and command("DROP x 1") == "ERR missing"
@@ -840,6 +841,7 @@ test "an offer is sent ahead once it's launched, and so is the regular price tha
     expect command("LAUNCH week") == "OK" and untimed("PROMOS") == ["week scheduled labels=2"]
     confirm(edit device, 19)
     expect listed("STALE").is_empty()
+    expect listed("READY week") == ["1 14 loaded ok", "2 24 waiting ok"]
     skip_to(t + 8500ms)
     expect wake(edit device) == ["sleep 2"]
 
@@ -848,10 +850,12 @@ test "an offer is sent ahead once it's launched, and so is the regular price tha
     expect untimed("PROMOS") == ["week running labels=2"] and price_since(2) == t + 10s
     expect wake(edit device) == ["show patch"]
     confirm(edit device, 14)
+    expect listed("READY week") == ["1 14 showing ok", "2 24 waiting ok"]
     skip_to(t + 18_500ms)
     expect wake(edit device) == ["sleep 2"]
 
     skip_to(t + 20s)
+    expect command("READY week") == "ERR missing"
     expect listed("STALE") == ["1 stale ok shows=14 wants=19"] and listed("PROMOS").is_empty()
     expect wake(edit device) == ["show patch"] and device.screen == pixels(19)
   })
@@ -950,6 +954,48 @@ test "setting the clock back doesn't undo an offer's start or its end" {
   })
 }
 
+test "READY lists labels by id, whatever order their offers came in" {
+  with_server(() => {
+    ids: List<u32> = [256, 4_294_967_295, 9, 0, 10]
+    t = server_time()
+    expect command("READY x") == "ERR missing"
+    run_all(ids.map(id => "ADD {id} 296 128 {key}") + draft("x", t, t + 1h, ids, 14))
+    expect listed("READY x") == ids.sorted().map(id => "{id} 14 waiting silent")
+  })
+}
+
+test "a label is loaded once it reports every piece, until it's sent pieces of another picture" {
+  with_server(() => {
+    var device = showing(19)
+    t = server_time()
+    launch("x", t + 1h, t + 2h, [1], 18)
+    expect wake(edit device) == ["piece"] and listed("READY x") == ["1 18 waiting ok"]
+    expect wake(edit device) == ["sleep 60"] and listed("READY x") == ["1 18 loaded ok"]
+    set_price(1, 20)
+    start([])
+    expect listed("READY x") == ["1 18 loaded ok"]
+    expect wake(edit device) == ["piece"]
+    start([])
+    expect listed("READY x") == ["1 18 waiting ok"]
+  })
+}
+
+test "a label is showing from its report of the picture until it's told another, even in a draft" {
+  with_server(() => {
+    var device = showing(19)
+    t = server_time()
+    run_all(draft("same", t, t + 1h, [1], 19))
+    launch("x", t, t + 1h, [1], 18)
+    expect wake(edit device) == ["piece"] and listed("READY same") == ["1 19 showing ok"]
+    expect wake(edit device) == ["show patch"] and listed("READY same") == ["1 19 waiting ok"]
+    expect listed("READY x") == ["1 18 loaded ok"]
+    device.millivolts = 2399
+    expect wake(edit device) == ["sleep 60"] and listed("READY x") == ["1 18 showing low_battery"]
+    device.width = 295
+    expect wake(edit device) == ["sleep 60"] and listed("READY x") == ["1 18 waiting wrong_size"]
+  })
+}
+
 // ## Secrets
 
 // Returns all that the staff are told, and the log, in a shop whose label has this key. Times are
@@ -967,6 +1013,11 @@ fn seen_with_key(secret: Str) -> List<Text> {
       "SET 2 10 {upload(10)}",
       "SET 1 10 {upload(10)}",
       "SET 1 11 {upload(11)} 9999-01-01T00:00:00Z",
+      "PROMO x 9000-01-01T00:00:00Z 9001-01-01T00:00:00Z",
+      offer("x", 1, 12),
+      "LAUNCH x",
+      "PROMOS",
+      "READY x",
       "STATUS 1",
       "STALE",
       "LIST",

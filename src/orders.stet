@@ -72,7 +72,7 @@ pub fn choose(report: Report, next: Update?, screen: Conditions) -> Order {
   if report.is_battery_low() { return :sleep(usual_sleep) }
   Update { picture, transfer, starts_in } = next else return rest(forever, screen)
 
-  if report.transfer != transfer.id or report.first_missing < transfer.piece_count() {
+  if not transfer.is_whole_in(report) {
     :receive(transfer.id, missing_pieces(report, transfer))
   } else if starts_in is some(delay) {
     rest(delay, screen)

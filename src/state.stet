@@ -12,7 +12,7 @@ import ./rejection { Fault, LabelAtFault, Rejection }
 import ./report { Report }
 import ./schedule { Price, PriceName, Schedule }
 import ./timeline { Offers, Timeline }
-import ./transfer
+import ./transfer { Transfer }
 
 const max_labels = 50_000
 
@@ -239,7 +239,7 @@ pub fn State.answer(
   now: Moment,
   quiet_hours: QuietHours,
 ) -> Order? {
-  // Just the new reports of known labels are answered. Each is recorded, along with any SHOW.
+  // Just the new reports of known labels are answered. Each is recorded, along with its order.
   spec known = (old @labels).row(id)
   spec prices = (old self).offers_for(id).timeline(known?.schedule else Schedule(), now)
   claim (result is not none) == (known is some(before) and before.is_news(report))
@@ -249,6 +249,7 @@ pub fn State.answer(
     @labels.row(id) is some(after)
       and after.has_heard(before, report, prices.current, now)
       and after.told == if order is :show(..) { prices.current } else { none }
+      and after.was_sent_no_pieces == (order is not :receive(..))
   }
 
   // **Old WAKEs.** An answer raises the count to the WAKE's number, so it's never answered again.
@@ -337,6 +338,7 @@ pub fn State.answer(
 
   order = orders.choose(report, @next_update(id, label, ahead, report, now), screen)
   if order is :show(..) { label.note_told_to_show(ahead.current) }
+  if order is :receive(..) { label.note_sent_pieces() }
   @save(id, label)
   order
 }
@@ -366,18 +368,29 @@ fn State.next_update(
   }
 
   (price, starts) = try label.next_price(prices)
-  confirmed = label.confirmed.map(shown => @picture_of(id, shown))
   Update {
     picture: price.picture,
-    transfer: transfer.cheapest(confirmed, @picture_of(id, price), report),
+    transfer: @transfer_to(price.picture, id, label, report),
     starts_in: starts.map(later => later - now),
   }
 }
 
 // ## Pictures
 
-fn State.picture_of(self, id: LabelId, price: Price) -> Picture {
-  @pictures.get((id, price.picture)) else panic("State.rules keeps every picture that's needed")
+// The transfer that takes a label from the picture that it has confirmed to the wanted one.
+pub fn State.transfer_to(
+  self,
+  wanted: Fingerprint,
+  id: LabelId,
+  label: Label,
+  report: Report,
+) -> Transfer {
+  confirmed = label.confirmed.map(shown => @picture_of(id, shown.picture))
+  transfer.cheapest(confirmed, @picture_of(id, wanted), report)
+}
+
+fn State.picture_of(self, id: LabelId, name: Fingerprint) -> Picture {
+  @pictures.get((id, name)) else panic("State.rules keeps every picture that's needed")
 }
 
 // Saves a label, and drops the pictures that it no longer needs.

@@ -119,6 +119,10 @@ fn Transfer.new(form: Form, take body: List<u8>) -> Transfer {
 
 pub fn Transfer.piece_count(self) -> Size { @body.size.ceil_div(piece_size) }
 
+pub fn Transfer.is_whole_in(self, report: Report) -> Bool {
+  report.transfer == @id and report.first_missing >= @piece_count()
+}
+
 pub fn Transfer.piece(self, index: Size) -> [u8] {
   require index < @piece_count()
 
