@@ -1136,3 +1136,46 @@ test "whatever fails, a label shows a whole price, and one that was accepted rea
     expect listed("LIST") == ["1 current ok shows={price} wants={price}"]
   })
 }
+
+test "of two overlapping drafts that are launched together as a price is set, just one runs" {
+  with_server(() => {
+    run_all([1, 2].flat_map(id => ["ADD {id} 296 128 {key}", "SET {id} 10 {upload(10)}"]))
+    t = server_time()
+    run_all(draft("11", t, t + 1h, [1, 2], 11) + draft("12", t, t + 1h, [1, 2], 12))
+    lines: List<Text> = ["LAUNCH 11", "LAUNCH 12", "SET 1 13 {upload(13)}"]
+    replies = simulate(only: [], () => tasks.map_index(3, n => command(lines[n], "staff-{n}")))
+
+    winner = if replies[0] == "OK" { 11 } else { 12 }
+    expect replies[..2].sorted() == ["ERR overlap 1", "OK"] and replies[2] == "OK"
+    expect listed("LIST") == [1, 2].map(id => "{id} stale silent wants={winner}")
+    skip_to(t + 1h)
+    expect listed("LIST") == ["1 stale silent wants=13", "2 stale silent wants=10"]
+  })
+}
+
+test "whatever fails, a launch, a drop or an end takes effect on all of its labels or on none" {
+  with_server(() => {
+    run_all([1, 2, 3].flat_map(id => ["ADD {id} 296 128 {key}", "SET {id} 10 {upload(10)}"]))
+    t = server_time()
+    run_all(draft("x", t, t + 24h, [1, 2, 3], 11))
+    step = each("LAUNCH x", "DROP x", "end")
+    if step != "LAUNCH x" { expect command("LAUNCH x") == "OK" }
+    if step == "end" { skip_to(t + 24h - 1s) }
+    must_be_done = simulate(() => {
+      if step != "end" { return command(step) == "OK" }
+      wait(3s)
+      true
+    })
+
+    (before, after) = if step == "LAUNCH x" {
+      ("x draft labels=3", "x running labels=3")
+    } else {
+      ("x running labels=3", "")
+    }
+
+    found = untimed("PROMOS").join("\n")
+    expect found == after or (found == before and not must_be_done)
+    price = if found.contains("running") { 11 } else { 10 }
+    expect listed("LIST") == [1, 2, 3].map(id => "{id} stale silent wants={price}")
+  })
+}

@@ -1,11 +1,14 @@
 // Runs labels against the server over a bad radio link. Their batteries come and go, while staff
-// keep changing their prices, and removing them and adding them again.
+// keep changing their prices, running promotions, and removing them and adding them again.
 import random
+import sha256
 import zone
 import ./drawing { Block }
 import ./firmware { Device }
 import ./listing
+import ./patch
 import ./picture { Panel, Picture }
+import ./rejection { LabelAtFault }
 import ./state { State }
 
 const price_count = 4
@@ -16,12 +19,17 @@ data SentWake { datagram: List<u8>, key: List<u8>, waking: u32, screen: List<u8>
 // A reply, with the picture that staff wanted when it was sent.
 data SentReply { datagram: List<u8>, wanted: List<u8>? }
 
+// A launched promotion, which has just one label. It runs from `starts`, which is never before its
+// launch, and dropping it cuts `ends` short.
+data Sale { name: Text, price: Int, starts: Moment, ends: Moment }
+
 // One label, and the model of it.
 type Shelf {
   device: Device,
   is_added: Bool = false,
   // What staff have asked for since they added it, as a start and a price, in the order they asked.
   requests: List<(Moment, Int)> = [],
+  sales: List<Sale> = [],
   last_heard: u32 = 0,  // The number of the latest WAKE that was answered.
   old_wakes: List<SentWake> = [],
   old_replies: List<SentReply> = [],
@@ -38,9 +46,27 @@ fn Shelf.picture_for(self, price: Int) -> Picture {
   drawing.with_blocks(@panel(), [Block { x: 0, y: 0, width: @device.width, height: 20 * price }])
 }
 
-fn Shelf.wanted(self, now: Moment) -> List<u8>? {
+// Returns when the current price became so, and that price.
+fn Shelf.current(self, now: Moment) -> (Moment, Int)? {
+  if @sales.first_where(it => it.starts <= now < it.ends) is some(sale) {
+    return (sale.starts, sale.price)
+  }
+
   started = @requests.filter(it => it.0 <= now).sorted_by(it => it.0)
-  @picture_for((try started.last()).1).bytes
+  (starts, price) = try started.last()
+  ends = @sales.filter(it => it.starts <= it.ends <= now).map(it => it.ends)
+  (try (ends + [starts]).max(), price)
+}
+
+fn Shelf.wanted(self, now: Moment) -> List<u8>? { @picture_for((try @current(now)).1).bytes }
+
+// The first picture from now on that isn't on the screen. Prices only change on the hour.
+fn Shelf.next_different(self, screen: [u8], now: Moment) -> List<u8>? {
+  for hours in 0..=6 {
+    if @wanted(now + 1h * hours) is some(wanted) and wanted != screen { return wanted }
+  }
+
+  none
 }
 
 // ## What staff do
@@ -54,6 +80,7 @@ fn Shelf.remove(edit self, edit server: Server) {
   server.state.remove_label(@device.id)
   @is_added = false
   @requests = []
+  @sales = []
 }
 
 fn Shelf.set_price(edit self, edit server: Server, price: Int, starts: Moment?) {
@@ -66,6 +93,45 @@ fn Shelf.cancel(edit self, edit server: Server) {
   @requests.retain(it => it.0 <= server.now)
 }
 
+fn Server.catch_up(edit self) {
+  while @state.advance_a_promotion(@now) {}
+}
+
+fn Shelf.promote(edit self, edit server: Server, edit rng: random.Rng) {
+  (name, price, now) = ("{rng.below(1 << 60)}", rng.below(price_count), server.now)
+  starts = now + 1h * (rng.below(4) - 1)
+  sale = Sale {
+    name,
+    price,
+    starts: max(starts, now),
+    ends: max(starts, now) + 1h * (1 + rng.below(2)),
+  }
+
+  server.catch_up()
+  server.state.add_draft(name, starts, sale.ends, now)
+  server.state.put_offer(name, @device.id, "{price}", @picture_for(price))
+  if @current(now) is none {
+    expect server.state.launch(name, now) fails LabelAtFault { fault: :unpriced, .. }
+  } else if @sales.any(it => max(it.starts, sale.starts) < min(it.ends, sale.ends)) {
+    expect server.state.launch(name, now) fails LabelAtFault { fault: :overlap, .. }
+  } else {
+    server.state.launch(name, now)
+    @sales.push(sale)
+  }
+}
+
+fn Shelf.drop_a_sale(edit self, edit server: Server, is_whole: Bool) {
+  now = server.now
+  edit sale = @sales.first_where(it => it.ends > now) else return
+  sale.ends = now
+  server.catch_up()
+  if is_whole {
+    server.state.drop_promotion(sale.name, now)
+  } else {
+    server.state.drop_offer(sale.name, @device.id, now)
+  }
+}
+
 // ## The radio link
 
 fn Server.replies_to(edit self, datagram: [u8]) -> List<List<u8>> {
@@ -74,6 +140,13 @@ fn Server.replies_to(edit self, datagram: [u8]) -> List<List<u8>> {
   report = wake.report(key) else return []
   quiet_hours = QuietHours { from: 2, until: 5, zone: zone.Zone.new_utc() }
   wake.replies(@state.answer(wake.label, report, @now, quiet_hours) else return [], key)
+}
+
+// The full image, and the patch if there's a picture on the screen.
+fn Shelf.transfers_to(self, wanted: List<u8>, screen: List<u8>) -> List<List<u8>> {
+  if screen.is_empty() { return [wanted] }
+  panel = @panel()
+  [wanted, patch.between(Picture { panel, bytes: screen }, Picture { panel, bytes: wanted })]
 }
 
 fn Shelf.deliver_wake(edit self, edit server: Server, wake: SentWake) -> List<SentReply> {
@@ -92,6 +165,13 @@ fn Shelf.deliver_wake(edit self, edit server: Server, wake: SentWake) -> List<Se
     4 => expect wake.millivolts < 2400 or not is_behind
     else =>
       expect wake.millivolts >= 2400 and not is_behind and 2 <= server.now.seconds() / 3600 % 24 < 5
+  }
+
+  // Pieces are of the next different picture. An unpriced label's screen may not be known.
+  if replies[0][0] == 2 and wanted is not none {
+    next = @next_different(wake.screen, server.now) else panic("it needs no picture")
+    expect @transfers_to(next, wake.screen)
+      .any(body => sha256.sha256(body)[..8] == replies[0][1..9])
   }
 
   sent = replies.map(datagram => SentReply { datagram, wanted })
@@ -132,7 +212,7 @@ fn Shelf.deliver_old_packet(edit self, edit server: Server, edit rng: random.Rng
 const voltages: List<u16> = [0, 2399, 2400, 2400, 3000, 3000, 3000, 65_535]
 
 fn Shelf.take_random_step(edit self, edit server: Server, edit rng: random.Rng) {
-  match rng.below(54) {
+  match rng.below(60) {
     0..=3 if @is_added => @set_price(edit server, rng.below(price_count), none)
     4 | 5 if @is_added =>
       @set_price(edit server, rng.below(price_count), server.now + 1h * (1 + rng.below(3)))
@@ -153,6 +233,9 @@ fn Shelf.take_random_step(edit self, edit server: Server, edit rng: random.Rng) 
       @set_price(edit server, rng.below(price_count), none)
       for _ in 0..3 { @deliver_old_packet(edit server, edit rng) }
     }
+    26..=29 if @is_added => @promote(edit server, edit rng)
+    30 => @drop_a_sale(edit server, is_whole: rng.below(2) == 0)
+    31 => server.catch_up()
     else => @wake(edit server, edit rng, percent_lost: 25)
   }
 }
@@ -177,7 +260,12 @@ test "a label only ever changes to the wanted price, is listed until then, and g
   for _ in 0..600 {
     shelves[rng.below(shelves.size)].take_random_step(edit server, edit rng)
     stale = server.stale_ids()
+    entries = listing.all_labels(server.state, server.now)
     for shelf in shelves {
+      current = entries.first_where(it => it.id == shelf.device.id)?.current
+      expect current.map(it => (it.starts, "{it.name}"))
+        == shelf.current(server.now).map(it => (it.0, "{it.1}"))
+
       is_listed = stale.has(shelf.device.id)
       match shelf.wanted(server.now) {
         some(wanted) => expect is_listed or shelf.device.screen == wanted

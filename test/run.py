@@ -1,17 +1,20 @@
 #!/usr/bin/env python3
 """Runs the built server on real sockets: with hundreds of labels, with the largest picture, with
-its memory full, and with bad settings.
+its memory full, with bad settings, and with large promotions.
 
 The test runner sets PROGRAM and PORT.
 """
 import base64
 import contextlib
+import datetime
+import itertools
 import os
 import pathlib
 import random
 import socket
 import subprocess
 import sys
+import time
 
 sys.dont_write_bytecode = True
 sys.path.insert(0, str(pathlib.Path(__file__).resolve().parent.parent / "demo"))
@@ -45,8 +48,12 @@ def command(staff, line):
     return staff.readline().strip()
 
 
+def listed(staff, line):
+    return [staff.readline() for _ in range(int(command(staff, line).removeprefix("OK ")))]
+
+
 def stale(staff):
-    return [staff.readline() for _ in range(int(command(staff, "STALE").removeprefix("OK ")))]
+    return listed(staff, "STALE")
 
 
 def add(staff, number, width, height, room):
@@ -55,8 +62,12 @@ def add(staff, number, width, height, room):
     return Label(PORT, number, width, height, key, room)
 
 
+def upload(width, height, pixels):
+    return base64.b64encode(f"P4 {width} {height}\n".encode() + pixels).decode()
+
+
 def offer_picture(staff, label, pixels, start=""):
-    file = base64.b64encode(f"P4 {label.width} {label.height}\n".encode() + pixels).decode()
+    file = upload(label.width, label.height, pixels)
     return command(staff, f"SET {label.number} {LONGEST_NAME} {file} {start}")
 
 
@@ -174,3 +185,67 @@ with server("full", STET_MEMORY="80M") as (_, staff):
     assert len(stale(staff)) == len(labels)
     finish(staff, wanted)
     assert replies == {"OK", "ERR full"}
+
+for label in labels:
+    label.socket.close()
+
+
+def new_picture():
+    return upload(296, 128, rng.randbytes(37 * 128))
+
+
+def promo(staff, name, ends):
+    end = datetime.datetime.fromtimestamp(ends, datetime.timezone.utc).isoformat()
+    return command(staff, f"PROMO {name} 2000-01-01T00:00:00Z {end}")
+
+
+def fill_draft(staff, name, ends, count):
+    """Makes a draft with a new picture for each label. Returns OK, or an offer's refusal."""
+    assert promo(staff, name, ends) == "OK"
+    replies = (command(staff, f"OFFER {name} {n} 1.49 {new_picture()}") for n in range(count))
+    return next((reply for reply in replies if reply != "OK"), "OK")
+
+
+# Drafts fill the memory, and give it back when they end, though no label wakes.
+with server("drafts", STET_MEMORY="64M") as (_, staff):
+    began = time.time()
+    labels = [add(staff, n, 296, 128, room=8) for n in range(800)]
+    for label in labels:
+        set_picture(staff, label, rng.randbytes(37 * 128))
+
+    ends = time.time() + 10 + 10 * (time.time() - began)  # A slower machine gets longer.
+    replies = (fill_draft(staff, name, ends, 800) for name in itertools.count())
+    assert next(reply for reply in replies if reply != "OK") == "ERR full"
+    assert promo(staff, "0", ends) == "ERR exists"
+    assert set(wake({label: label.screen for label in labels})) == {PIECE}
+    assert promo(staff, "more", ends) == "ERR full"
+    assert len(listed(staff, "READY 0")) == 800
+    assert command(staff, "DROP 0 7") == "OK"
+
+    time.sleep(ends - time.time())
+    assert command(staff, "PROMOS") == "OK 0"
+    assert fill_draft(staff, "0", ends + 3600, 800) == "OK" and command(staff, "LAUNCH 0") == "OK"
+
+
+# The server is killed later and later in a launch of 5,000 labels, and at last after its reply.
+with server("launch") as (_, staff):
+    for n in range(5000):
+        assert command(staff, f"ADD {n} 296 128 {rng.randbytes(16).hex()}") == "OK"
+        assert command(staff, f"SET {n} 1.99 {new_picture()}") == "OK"
+    assert fill_draft(staff, "all", time.time() + 3600, 5000) == "OK"
+
+for delay in (0, 0.002, 0.005, 0.01, 0.02, None):
+    with server("launch") as (_, staff):
+        print("LAUNCH all", file=staff, flush=True)
+        if delay is None:
+            assert staff.readline() == "OK\n"
+        else:
+            time.sleep(delay)
+
+    with server("launch") as (_, staff):
+        [(_, state, count, _, _)] = map(str.split, listed(staff, "PROMOS"))
+        assert count == "labels=5000" and (state == "running" or delay is not None)
+        wants = {"draft": "wants=1.99", "running": "wants=1.49"}[state]
+        assert [line.split()[3] for line in listed(staff, "LIST")] == [wants] * 5000
+        if state == "running":
+            break
