@@ -12,8 +12,8 @@ pub fn keep_up() {
 }
 
 pub fn catch_up() {
-  if database.state().due_promotion(Clock.now()) is not none {
-    change((_, _) => {})
+  while database.state().due_promotion(Clock.now()) is not none {
+    _ = database.change(rules.no_caller(), (state, tx) => advance(edit state, edit tx))
   }
 }
 
@@ -23,13 +23,16 @@ pub inline fn change<E: Copy + Owned>(make: saved_state.Edit<State, (), E>) {
   var is_made = false
   while not is_made {
     is_made = database.change(rules.no_caller(), (state, tx) => {
-      if state.advance_a_promotion(tx.now) {
-        tx.allow_when_full()
-        return false
-      }
-
+      if advance(edit state, edit tx) { return false }
       make(edit state, edit tx)
       true
     })
   }
+}
+
+// Returns false if no promotion was due.
+fn advance(edit state: State, edit tx: saved_state.Tx) -> Bool {
+  was_due = state.advance_a_promotion(tx.now)
+  if was_due { tx.allow_when_full() }
+  was_due
 }

@@ -85,7 +85,7 @@ fn cancel(id: LabelId) -> Text {
 }
 
 fn add_draft(name: PromotionName, starts: Moment, ends: Moment) -> Text {
-  claim before State.add_draft(_, _, _, _, _) { last config.has_memory_for_growth(_) returned true }
+  claim before calendar.change(_) { last config.has_memory_for_growth(_) returned true }
 
   // Its other refusals come before `full`.
   calendar.catch_up()
@@ -96,7 +96,7 @@ fn add_draft(name: PromotionName, starts: Moment, ends: Moment) -> Text {
 }
 
 fn offer(name: PromotionName, id: LabelId, price: PriceName, wanted: Picture) -> Text {
-  claim before State.put_offer(_, _, _, _, _) { last config.has_memory_for_growth(_) returned true }
+  claim before calendar.change(_) { last config.has_memory_for_growth(_) returned true }
 
   check_memory()
   calendar.change((state, _) => state.put_offer(name, id, price, wanted))

@@ -4,7 +4,7 @@ import ./picture { Fingerprint }
 import ./promotion { Phase, Promotion, PromotionName }
 import ./rejection { Rejection }
 import ./schedule { Price }
-import ./state { State }
+import ./state { State, price_is_due }
 import ./timeline { Offers }
 
 const silent_after = 10m  // A label should have woken ten times by then.
@@ -34,10 +34,15 @@ pub fn all_labels(state: State, now: Moment) -> List<Entry> {
       and listed.current == state.offers_for(listed.id).price_at(saved.schedule, now)
   }
 
+  claim every listed in result {
+    if listed.current is some(price) { state.is_due(listed.id, price.picture, now) }
+  }
+
   // A listing holds just one copy of each label, since that's all that memory is kept free for.
   var entries = List<Entry>()
   for (id, label) in take state.labels.all().to_list() {
     entries.push(entry(id, label, state.offers_for(id), now))
+    proof price_is_due(state, id, now)
   }
 
   entries
@@ -84,8 +89,11 @@ pub fn format(entries: [Entry], now: Moment) -> Text { reply(entries.map(it => i
 
 // Describes one label, then its upcoming regular prices, and then its launched promotions.
 pub fn status(state: State, id: LabelId, now: Moment) -> Text {
-  offers = state.offers_for(id)
-  found = entry(id, state.label(id), offers, now)
+  describe(id, state.label(id), state.offers_for(id), now)
+}
+
+fn describe(id: LabelId, take label: Label, offers: Offers, now: Moment) -> Text {
+  found = entry(id, label, offers, now)
   upcoming = found.label.schedule.upcoming.map(price => "next={price.name} starts={price.starts}")
   promos = offers.bookings
     .filter(it => not it.promotion.has_ended(now))

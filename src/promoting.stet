@@ -37,10 +37,29 @@ pub spec fn State.is_due(self, id: LabelId, shown: Fingerprint, moment: Moment) 
   }
 }
 
-// **One offer at a time.** No label has two running, whatever the clock says.
 spec fn State.has_no_overlaps(self) -> Bool {
-  every id: LabelId, one: PromotionName, other: PromotionName, moment: Moment {
-    if @is_running(one, id, moment) and @is_running(other, id, moment) { one == other }
+  every id: LabelId, one: PromotionName, other: PromotionName {
+    if @offers.has((id, one))
+        and @offers.has((id, other))
+        and @promotions.row(one) is some(first)
+        and @promotions.row(other) is some(second) {
+      one == other or not first.overlaps(second)
+    }
+  }
+}
+
+// **One offer at a time.** No label has two running, whatever the clock says.
+pub proof fn never_two_running(
+  state: State,
+  id: LabelId,
+  one: PromotionName,
+  other: PromotionName,
+  moment: Moment,
+) {
+  require state.is_valid()
+
+  claim if state.is_running(one, id, moment) and state.is_running(other, id, moment) {
+    one == other
   }
 }
 
@@ -73,18 +92,44 @@ pub fn State.offers_for(self, id: LabelId) -> Offers {
   Offers { bookings: @bookings(id), resumed: @resumed.get(id) }
 }
 
-fn State.bookings(self, id: LabelId) -> List<Booking> {
-  claim every it: Booking {
-    result.has(it)
-      == (@offers.row((id, it.name)) == it.offer
-        and @promotions.row(it.name) == it.promotion
-        and it.promotion.phase is not :draft)
+// The prices that a label has to show, given its regular ones.
+fn State.timeline(self, id: LabelId, regular: Schedule, now: Moment) -> Timeline {
+  claim result == @offers_for(id).timeline(regular, now)
+  spec is_saved = @labels.row(id) is some(owner) and owner.schedule == regular
+  claim if is_saved and result.current is some(price) { @is_due(id, price.picture, now) } by {
+    price_is_due(self, id, now)
   }
 
-  @offers.all().under(id).to_list().filter_map((((_, name), offer)) => {
-    promotion = @promotions.get(name) else panic("a promotion's offers are removed with it")
-    if promotion.is_launched() { Booking { name, promotion, offer } } else { none }
-  })
+  claim every price in result.upcoming {
+    if is_saved { @is_due(id, price.picture, price.starts) }
+  } by {
+    price_is_due(self, id, price.starts)
+  }
+
+  @offers_for(id).timeline(regular, now)
+}
+
+fn State.bookings(self, id: LabelId) -> List<Booking> {
+  claim every it in result {
+    @offers.row((id, it.name)) == it.offer
+      and @promotions.row(it.name) == it.promotion
+      and it.promotion.phase is not :draft
+  }
+
+  claim every name: PromotionName {
+    if @offers.row((id, name)) is some(offer) and @promotions.row(name) is some(promotion) {
+      promotion.phase is :draft or result.has(Booking { name, promotion, offer })
+    }
+  }
+
+  @offers.all().under(id).keys().filter_map(((_, name)) => @booking(id, name))
+}
+
+// Returns none unless that promotion is launched, and has an offer for the label.
+fn State.booking(self, id: LabelId, name: PromotionName) -> Booking? {
+  promotion = try @promotions.get(name)
+  if not promotion.is_launched() { return none }
+  Booking { name, promotion, offer: try @offers.get((id, name)) }
 }
 
 // Whether nothing differs but this promotion's own row.
@@ -115,6 +160,7 @@ pub fn State.add_draft(edit self, name: PromotionName, starts: Moment, ends: Mom
   }
 
   claim @differs_only_in_promotion(old self, name)
+  claim if (old self).is_valid() { @is_valid() }
 
   @check_draft(name, starts, ends, now)
   @promotions.insert(name, Promotion { starts, ends })
@@ -139,6 +185,7 @@ pub fn State.put_offer(
 
   claim @differs_only_for(old self, id) and @offers.differs_only_at(old @offers, (id, name))
   claim identical(@labels, old @labels)
+  claim if (old self).is_valid() { @is_valid() }
 
   (draft, label) = (@promotion(name), @label(id))
   if wanted.panel != label.panel { fail Rejection.size }
@@ -152,6 +199,7 @@ pub fn State.put_offer(
 
 pub fn State.launch(edit self, name: PromotionName, now: Moment) {
   claim succeeds == (old self).can_launch(name, now)
+  claim if (old self).is_valid() { @is_valid() }
 
   // **All or none.** A launch writes just one row, which every one of its offers goes by.
   claim @differs_only_in_promotion(old self, name)
@@ -205,6 +253,7 @@ pub fn State.drop_offer(edit self, name: PromotionName, id: LabelId, now: Moment
   claim if fails { identical(self, old self) } else { not @offers.has((id, name)) }
   claim @differs_only_for(old self, id) and @offers.differs_only_at(old @offers, (id, name))
   claim identical(@labels, old @labels)
+  claim if (old self).is_valid() { @is_valid() }
 
   if not @offers.has((id, name)) { fail Rejection.missing }
   @remove_offer(name, id, @promotion(name).stops_at(now))
@@ -213,6 +262,7 @@ pub fn State.drop_offer(edit self, name: PromotionName, id: LabelId, now: Moment
 pub fn State.drop_promotion(edit self, name: PromotionName, now: Moment) {
   claim fails == not (old @promotions).has(name)
   claim if fails { identical(self, old self) } else { @lacks_only(old self, name) }
+  claim if (old self).is_valid() { @is_valid() }
 
   @remove_promotion(name, @promotion(name).stops_at(now))
 }
@@ -232,6 +282,7 @@ pub fn State.due_promotion(self, now: Moment) -> (PromotionName, Promotion)? {
 // large for one change.
 pub fn State.advance_a_promotion(edit self, now: Moment) -> Bool {
   claim identical(@labels, old @labels)
+  claim if (old self).is_valid() { @is_valid() }
   claim if not result {
     identical(self, old self) and every name: PromotionName {
       if @promotions.row(name) is some(it) { now < it.ends }
@@ -269,13 +320,27 @@ spec fn State.lacks_only(self, before: State, name: PromotionName) -> Bool {
 
 fn State.remove_promotion(edit self, name: PromotionName, stopped: Moment?) {
   claim @lacks_only(old self, name)
+  claim if (old self).has_valid_pictures() { @has_valid_pictures() }
 
-  for id in @labels_in(name) { @remove_offer(name, id, stopped) }
+  ids = @labels_in(name)
+  for done, id in ids {
+    invariant if (old self).has_valid_pictures() { @has_valid_pictures() }
+    invariant every owner: LabelId, other: PromotionName {
+      is_gone = other == name and ids[..done].has(owner)
+      @offers.row((owner, other)) == if is_gone { none } else { (old @offers).row((owner, other)) }
+    }
+
+    @remove_offer(name, id, stopped)
+  }
+
   @promotions.remove(name)
 }
 
 // Its picture goes too, unless the label still needs that. `stopped` is none if it never ran.
 fn State.remove_offer(edit self, name: PromotionName, id: LabelId, stopped: Moment?) {
+  claim not @offers.has((id, name)) and @offers.differs_only_at(old @offers, (id, name))
+  claim if (old self).has_valid_pictures() { @has_valid_pictures() }
+
   offer = @offers.get((id, name)) else return
   @offers.remove((id, name))
   if stopped is some(moment) { @resumed.put(id, moment) }

@@ -1,5 +1,5 @@
 // The saved data, and the changes that can be made to it.
-part promoting
+part promoting, proofs/state
 
 import server/saved_state
 import server/store
@@ -137,7 +137,15 @@ pub fn State.add_label(edit self, id: LabelId, panel: Panel, key: RadioKey) {
 
 pub fn State.remove_label(edit self, id: LabelId) {
   claim fails == not (old @labels).has(id)
-  claim not @labels.has(id) and every name: PromotionName { not @offers.has((id, name)) }
+  claim not @labels.has(id)
+  claim if succeeds {
+    every name: PromotionName { not @offers.has((id, name)) }
+  }
+
+  claim if succeeds {
+    every name: Fingerprint { not @pictures.has((id, name)) }
+  }
+
   claim @differs_only_for(old self, id)
 
   label = @label(id)
@@ -178,7 +186,7 @@ pub fn State.set_price(
       and if starts is some(later) { later > now and not before.schedule.is_full_for(later, now) })
 
   claim if fails { identical(self, old self) }
-  claim @differs_only_for(old self, id)
+  claim @differs_only_for(old self, id) and identical(@offers, old @offers)
 
   // The label gets this price and this picture, and keeps its other prices.
   spec added = Price { name, picture: wanted.fingerprint(), starts: starts else now }
@@ -214,7 +222,7 @@ pub fn State.set_price(
 pub fn State.cancel_upcoming(edit self, id: LabelId, now: Moment) {
   claim fails == not (old @labels).has(id)
   claim if fails { identical(self, old self) }
-  claim @differs_only_for(old self, id)
+  claim @differs_only_for(old self, id) and identical(@offers, old @offers)
   claim if (old @labels).row(id) is some(before) {
     @labels.row(id) is some(after)
       and after.differs_only_in_schedule(before)
@@ -241,10 +249,11 @@ pub fn State.answer(
 ) -> Order? {
   // Just the new reports of known labels are answered. Each is recorded, along with its order.
   spec known = (old @labels).row(id)
-  spec prices = (old self).offers_for(id).timeline(known?.schedule else Schedule(), now)
+  spec prices = (old self).timeline(id, known?.schedule else Schedule(), now)
   claim (result is not none) == (known is some(before) and before.is_news(report))
   claim if result is none { identical(self, old self) }
-  claim @differs_only_for(old self, id)
+  claim if (old self).is_valid() { @is_valid() }
+  claim @differs_only_for(old self, id) and identical(@offers, old @offers)
   claim if result is some(order) and known is some(before) {
     @labels.row(id) is some(after)
       and after.has_heard(before, report, prices.current, now)
@@ -327,7 +336,8 @@ pub fn State.answer(
   }
 
   var label = try @labels.get(id)
-  ahead = @offers_for(id).timeline(label.schedule, now)
+  ahead = @timeline(id, label.schedule, now)
+  prove if @is_valid() and ahead.current is some(price) { @pictures.has((id, price.picture)) }
   if not label.hear(report, ahead.current, now) { return none }
 
   screen = Conditions {
@@ -339,6 +349,10 @@ pub fn State.answer(
   order = orders.choose(report, @next_update(id, label, ahead, report, now), screen)
   if order is :show(..) { label.note_told_to_show(ahead.current) }
   if order is :receive(..) { label.note_sent_pieces() }
+  prove every name: Fingerprint {
+    if @is_valid() and label.needs(name) { @pictures.has((id, name)) }
+  }
+
   @save(id, label)
   order
 }
@@ -398,11 +412,24 @@ fn State.save(edit self, id: LabelId, take label: Label) {
   claim @labels.row(id) == old label and @differs_only_for(old self, id)
   claim every name: Fingerprint {
     @pictures.row((id, name))
-      == if @needs(id, name) { (old @pictures).row((id, name)) } else { none }
+      == if (old label).needs(name) or (old self).is_offered(id, name) {
+        (old @pictures).row((id, name))
+      } else {
+        none
+      }
   }
 
   needed = label.pictures()
-  for key in @pictures.all().under(id).keys() {
+  keys = @pictures.all().under(id).keys()
+  for done, key in keys {
+    invariant every owner: LabelId, name: Fingerprint {
+      is_gone = keys[..done].has((owner, name))
+        and not needed.has(name)
+        and not (old self).is_offered(id, name)
+      @pictures.row((owner, name))
+        == if is_gone { none } else { (old @pictures).row((owner, name)) }
+    }
+
     if not (needed.has(key.1) or @has_offer_of(id, key.1)) { @pictures.remove(key) }
   }
 

@@ -1,4 +1,6 @@
 // Lays a label's offers over its regular prices, to give the prices that it has to show.
+part proofs/timeline
+
 import ./promotion { Booking }
 import ./schedule { Price, Schedule }
 
@@ -13,6 +15,12 @@ pub type Timeline { pub readonly current: Price?, pub readonly upcoming: List<Pr
 pub data Offers { bookings: List<Booking>, resumed: Moment? }
 
 pub fn Offers.price_at(self, regular: Schedule, moment: Moment) -> Price? {
+  claim if @bookings.any(it => it.promotion.runs_at(moment)) {
+    @bookings.any(it => it.promotion.runs_at(moment) and it.offer.picture == result?.picture)
+  } else {
+    result?.picture == regular.price_at(moment)?.picture
+  }
+
   if @bookings.filter_map(it => it.price_at(moment)).first() is some(offered) { return offered }
 
   var price = try regular.latest_started(moment)
@@ -41,6 +49,19 @@ pub fn Offers.timeline(self, regular: Schedule, now: Moment) -> Timeline {
     .filter(starts => starts > now)
     .filter_map(starts => @price_at(regular, starts).map(price => Price { ..price, starts }))
   upcoming.sort_by(price => price.starts)
+  prove every moment: Moment {
+    if moment > now and @price_at(regular, moment) is some(due) {
+      @price_at(regular, now)?.picture == due.picture
+        or upcoming.any(price => price.starts <= moment and price.picture == due.picture)
+    }
+  } by {
+    latest = @changes(regular).filter(change => now < change <= moment).max() else now
+    lasts_between_changes(self, regular, latest, moment)
+    prove if latest > now and @price_at(regular, latest) is some(price) {
+      upcoming.has(Price { ..price, starts: latest })
+    }
+  }
+
   Timeline { current: @price_at(regular, now), upcoming }
 }
 

@@ -1,0 +1,21 @@
+part of state
+
+// The price that the code works out for a label is that of its running offer, or else its regular
+// one.
+pub proof fn price_is_due(state: State, id: LabelId, moment: Moment) {
+  claim if state.labels.row(id) is some(owner)
+      and state.offers_for(id).price_at(owner.schedule, moment) is some(price) {
+    state.is_due(id, price.picture, moment)
+  } by {
+    offers = state.offers_for(id)
+    prove every it in offers.bookings {
+      it.promotion.runs_at(moment) == state.is_running(it.name, id, moment)
+    }
+
+    prove every name: PromotionName {
+      if state.is_running(name, id, moment) {
+        offers.bookings.any(it => it.promotion.runs_at(moment))
+      }
+    }
+  }
+}
