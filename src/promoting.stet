@@ -102,8 +102,6 @@ fn State.timeline(self, id: LabelId, regular: Schedule, now: Moment) -> Timeline
 
   claim every price in result.upcoming {
     if is_saved { @is_due(id, price.picture, price.starts) }
-  } by {
-    price_is_due(self, id, price.starts)
   }
 
   @offers_for(id).timeline(regular, now)
@@ -324,7 +322,6 @@ fn State.remove_promotion(edit self, name: PromotionName, stopped: Moment?) {
 
   ids = @labels_in(name)
   for done, id in ids {
-    invariant if (old self).has_valid_pictures() { @has_valid_pictures() }
     invariant every owner: LabelId, other: PromotionName {
       is_gone = other == name and ids[..done].has(owner)
       @offers.row((owner, other)) == if is_gone { none } else { (old @offers).row((owner, other)) }

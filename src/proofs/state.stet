@@ -6,16 +6,5 @@ pub proof fn price_is_due(state: State, id: LabelId, moment: Moment) {
   claim if state.labels.row(id) is some(owner)
       and state.offers_for(id).price_at(owner.schedule, moment) is some(price) {
     state.is_due(id, price.picture, moment)
-  } by {
-    offers = state.offers_for(id)
-    prove every it in offers.bookings {
-      it.promotion.runs_at(moment) == state.is_running(it.name, id, moment)
-    }
-
-    prove every name: PromotionName {
-      if state.is_running(name, id, moment) {
-        offers.bookings.any(it => it.promotion.runs_at(moment))
-      }
-    }
   }
 }
