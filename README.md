@@ -1,5 +1,5 @@
 # Shelf labels
-A UDP server for battery-powered electronic paper labels. When a label wakes, the server compares the picture that it confirms with the one that staff want, and sends a few pieces of either the changed rectangles or a full image, whichever costs the battery less. Once the label has them all, the price has started and the battery is strong enough, it's told to show them. The server also schedules full refreshes to clear ghosting, and lists the labels that may still show an old price.
+A UDP server for battery-powered electronic paper labels. When a label wakes, the server compares the picture that it confirms with the one that staff want, and sends a few pieces of either the changed rectangles or a full image, whichever costs the battery less. Once the label has them all, the price has started and the battery is strong enough, it's told to show them. The server also schedules full refreshes to clear ghosting, runs promotions on many labels at once, and lists the labels that may still show an old price.
 
 [PROTOCOL.md](PROTOCOL.md) has the labels' packets, and [NOTES.md](NOTES.md) has the finer rules.
 
@@ -40,30 +40,43 @@ Each is one line, over TCP. The reply is `OK`, or `ERR` and a word. A listing is
 |-|-|
 | `AUTH token` | Signs in. It has to come first. |
 | `ADD id width height key` | Adds a label. Its id is a 32-bit number, each side is up to 1,024 pixels, and its key is 32 hex digits. |
-| `REMOVE id` | Removes a label and its prices, so that it's in no listing. Its count of wakings is kept, in case it's added again. |
-| `SET id price picture [start]` | Sets a price, now or from an RFC 3339 time. `price` is a word for listings, and `picture` is a binary PBM file in base64. |
-| `CANCEL id` | Drops the label's prices that haven't started. |
+| `REMOVE id` | Removes a label, its prices and its offers, so that it's in no listing. Its count of wakings is kept, in case it's added again. |
+| `SET id price picture [start]` | Sets a regular price, now or from an RFC 3339 time. `price` is a word for listings, and `picture` is a binary PBM file in base64. |
+| `CANCEL id` | Drops the label's regular prices that haven't started. |
 | `STALE` | Lists the labels that may show a wrong price. The `stale` ones come first, from the earliest `since`, and then the `unpriced` ones, from the lowest id. |
 | `LIST` | Lists every label. |
-| `STATUS id` | Lists one label, and then its upcoming prices. |
+| `STATUS id` | Lists one label, then its upcoming regular prices as `next=` lines, and then its launched promotions as `promo=` lines, by start. |
+| `PROMO name start end` | Makes an empty draft of a promotion. Names and times are as in SET, but the start may have passed. |
+| `OFFER name id price picture` | Puts a label's offer in a draft, replacing any that it had there. |
+| `LAUNCH name` | Commits the whole draft. Until then, it affects no label. `ERR unpriced id` or `ERR overlap id` names the lowest label that stops it. |
+| `DROP name [id]` | Deletes a promotion, or takes one label out of it, at once, even while it runs. |
+| `PROMOS` | Lists the promotions by start and then by name, as `name state labels=n starts=… ends=…`. The state is `draft`, `scheduled` or `running`. |
+| `READY name` | Lists its labels by id, as `id price stage health`. |
 
     17 stale low_battery shows=1.99 wants=1.49 since=2027-01-07T08:00:00.000Z heard=2027-01-07T09:14:02.113Z
 
-A label is `current`, `stale` or `unpriced`, and then `ok`, `silent` (not heard for ten minutes), `wrong_size` (not the size it was added with) or `low_battery`. `shows` is left out if its picture isn't known, and `told` is a price that it was told to show but hasn't confirmed.
+A label is `current`, `stale` or `unpriced`, and then `ok`, `silent` (not heard for ten minutes), `wrong_size` (not the size it was added with) or `low_battery`. `shows` is left out if its picture isn't known, and `told` is a price that it was told to show but hasn't confirmed. `since` is when its price last became current.
 
 An `unpriced` label has no price that has started, so it may still show an old one. Spare labels are on STALE for that reason. To take one off, set a blank picture as its price, under a name such as `spare`.
+
+**A launched offer** is its label's current price from the promotion's start up to its end. The regular prices carry on underneath, and when the offer ends or is dropped, the label goes back to the one that's in force then. At its end a promotion is gone, even a draft. In READY, a label is `showing` once it has reported the offer's picture and until it's told to show another, `loaded` once it has reported every piece of it and until it's sent pieces of another, and otherwise `waiting`.
 
 **If a label has lost its count of wakings,** the server ignores it. Remove it, give it a new key, and add it with that key. Never give a label back an earlier key once it has lost its count: the server keeps the count for each key, so it would ignore the label, and could take a WAKE that went astray under that key for news.
 
 [src/rejection.stet](src/rejection.stet) explains most errors. The others are `denied` for a bad token, `too_long` for a line over 256 KiB, and `down` for a write that may not have been saved.
 
 ## Limits
+- There's room for 200 promotions.
+- Wakings wait while a promotion is dropped or ends, which takes under a second for 50,000 labels. READY takes about 2 s for that many, and longer with larger pictures.
+- Data from before promotions still opens, but an earlier version can't open this one's.
 - A PBM file with a comment after its height is refused.
 - With memory at its fullest, several listings at once may be cut off.
 - Data that already fills the memory limit can block wakings until the limit is raised.
 - A count of wakings that an earlier version's FORGET dropped is gone. Give such a label a new key, or a recording of one of its old WAKEs could be believed.
 
 ## What's proved
+A label's *current price* is its running offer, or else its regular price.
+
 **At each waking,** going by what the label reports:
 - **A label is told to show a picture exactly when** it doesn't show its current price, is the size it was added with, has at least 2.4 V, and reports every piece of the transfer for that price.
 - **That transfer gives exactly the price's picture.** It's the full image, or rectangles that turn the picture which the label reported into it, pixel for pixel, and paint nothing past its edges.
@@ -75,10 +88,18 @@ An `unpriced` label has no price that has started, so it may still show an old o
 
 **For staff:**
 - **STALE finds every label that the server has,** unless its latest report was of its current price's picture and it hasn't since been told to show another. A label that reports its current price's picture, and the right size, comes off the list. Sorting the list and writing it out are only tested.
-- **Setting a price keeps the other upcoming ones,** in order, apart from one with the same start. Canceling drops just those that haven't started. The latest price to have started is the current one.
-- **Adding, removing, setting and canceling succeed exactly when they're valid,** unless memory is short or the save fails. Neither they nor a waking change any other label. Which error a refusal gives is only tested.
-- **Adding and setting first check that there's memory to spare.** That it's enough for wakings and a listing is only tested.
-- **Every change keeps just the pictures that the labels need,** each of the right size and under its own fingerprint. The proofs about transfers rest on this. It isn't checked of data that's loaded, but a save does check that each label it changes has its pictures.
+- **Setting a price keeps the other upcoming ones,** in order, apart from one with the same start. Canceling drops just those that haven't started. The latest to have started is the regular price.
+- **Adding, removing, setting and canceling succeed exactly when they're valid,** unless memory is short or the save fails. Neither they nor a waking change any other label or its offers. Which error a refusal gives is only tested.
+- **ADD, SET, PROMO and OFFER first check that there's memory to spare.** That it's enough for wakings and a listing is only tested.
+- **Every change keeps just the pictures that the labels and their offers need,** each of the right size and under its own fingerprint. The proofs about transfers rest on this. It isn't checked of data that's loaded, but a save does check that each label and offer it changes has its pictures.
+
+**For promotions:**
+- **A label is only told to show an offer that's running,** or its regular price if none is. **No label ever has two running.**
+- **Making, launching, dropping or ending a promotion never changes a regular price.** Nor do SET, CANCEL or a waking change an offer.
+- **A launch changes just the promotion's own row, which all its offers go by, and a refused one changes nothing.** That a crash leaves it whole rests on the store, and is tested.
+- **PROMO, OFFER, LAUNCH and DROP succeed exactly when they're valid,** unless memory is short or the save fails. Dropping removes just the offers that were named, and none starts or ends early by itself. Which error a refusal gives, which label it names, and that a promotion is gone at its end are only tested.
+- **A picture is only sent ahead if it's due to become current,** so one that an offer wholly hides isn't. No picture that's due is left out of a label's upcoming ones, or comes up there late.
+- **Each label's stage is `showing`, `loaded` or `waiting` by the rule above.** Writing out READY, PROMOS and STATUS, and the time in `since`, are only tested.
 
 **Who may do what:**
 - **No command runs until a token has been accepted,** and no report is recorded unless it passed the check of its tag with the label's present key. Replies are made from the order that was saved. The two checks themselves are only tested.
@@ -86,4 +107,4 @@ An `unpriced` label has no price that has started, so it may still show an old o
 
 **Where the proofs stop.** Pictures and transfers are told apart by 64 bits of SHA-256, and nothing proves that two never share those. The proofs trust the store, and don't rule out a panic, which would leave one waking or command unanswered.
 
-The rest is only tested. That includes the packets' bytes, reading commands, settings and PBM files, that every token which the server starts with can sign in, and passing the right time to the proved code. The tests also run three labels over a link that loses, repeats and reorders packets, while their batteries change and staff remove them and add them again. They crash the server as it saves, and drive the built program with 500 labels, with the largest picture and with its memory full.
+The rest is only tested. That includes the packets' bytes, reading commands, settings and PBM files, that every token which the server starts with can sign in, and passing the right time to the proved code. The tests also run three labels over a link that loses, repeats and reorders packets, while their batteries change and staff run promotions, remove them and add them again. They crash the server as it saves, and drive the built program with 500 labels, with the largest picture, with its memory full, and through a crash in a launch of 5,000.
