@@ -41,4 +41,4 @@ None.
 - A token under 16 bytes gets a warning in the log. It may get `ERR busy` for a while, after wrong tries from the same address.
 - While the server can't save, labels get no replies and keep their pictures.
 - There's room for 50,000 labels, with 16 upcoming prices each. A price's or a promotion's name may take 64 bytes.
-- ADD, SET, PROMO and OFFER get `full` once the data, with 4 KiB more for each label, takes 70% of the memory limit. The rest is for showing the prices that were accepted, and for one listing at a time.
+- ADD, SET, PROMO and OFFER get `full` once the data, with 4 KiB more for each label, takes 70% of the memory limit. The rest is for showing the prices that were accepted, and for one listing, drop or ending at a time.

@@ -71,7 +71,7 @@ An `unpriced` label has no price that has started, so it may still show an old o
 - Data from before promotions still opens, but an earlier version can't open this one's.
 - A PBM file with a comment after its height is refused.
 - With memory at its fullest, several listings at once may be cut off.
-- Data that already fills the memory limit can block wakings until the limit is raised.
+- Data that already fills the memory limit can block wakings until the limit is raised. It can also keep an ended promotion's memory from being freed by itself.
 - A count of wakings that an earlier version's FORGET dropped is gone. Give such a label a new key, or a recording of one of its old WAKEs could be believed.
 
 ## What's proved

@@ -15,7 +15,8 @@ import ./rejection { Rejection }
 import ./schedule { PriceName }
 import ./state { State, database }
 
-// This is kept free for what wakings add to a label's row, and for its part of a listing.
+// This is kept free for what wakings add to a label's row, and for its part of a listing or of
+// removing a promotion.
 const spare_bytes_per_label = 4096
 
 // Returns the reply.
