@@ -1,7 +1,7 @@
 # Notes
 
 ## Open questions
-None.
+- What should UNTIL do when a later end would run into another launched promotion on one of its labels? The ticket lists no refusal for that, but rule 11 allows a label only one running offer, and the ticket doesn't say which would give way. For now it gets `ERR overlap id`, as LAUNCH does, and changes nothing.
 
 ## Rules that must always hold
 1. A label is never told to show a picture that it has only partly received.
@@ -13,9 +13,9 @@ None.
 7. Ghosting never builds up past its limit, and a label flashes just to clear it only in the quiet hours.
 8. Nothing that staff can do makes the server believe a WAKE that it has already answered.
 9. Every token that the server starts with can sign in.
-10. A launch takes effect on all of its labels or on none, even in a crash.
+10. A launch, or a move of a promotion's end, takes effect on all of its labels or on none, even in a crash.
 11. A label is never told to show an offer that isn't running, and never has two running.
-12. A promotion never changes or loses a regular price.
+12. A promotion never changes or loses a regular price, and nor does moving its end.
 
 ## Other rules
 - It's a safe time to show a picture once the label has every piece, the price has started, and the battery can finish a refresh. A new price never waits for the store to close. Only a refresh that just clears ghosting does.
@@ -35,6 +35,8 @@ None.
 - A price that the server has saved as current stays so if the clock is set back. A promotion's start and end are saved within about a second. After that it stays running, or gone, and a running one overlaps any that starts before its end.
 - LAUNCH names the lowest id that has either fault. Promotions that only touch, with one's end as the other's start, don't overlap.
 - OFFER gets the first that fits of `bad`, `full`, `missing`, `size` and `launched`. PROMO gets `full` last, even when it's memory that's short. A launched promotion that has been emptied gets `launched` from LAUNCH.
+- UNTIL gets the first that fits of `bad` (a malformed name or time), `missing`, `bad` (the end isn't after the start), `past` and `overlap`, which names the lowest id. Only a later end for a launched promotion can overlap, since a draft is checked when it's launched. It never gets `full`.
+- After UNTIL, it's as if the promotion had always had that end, so nothing happens at the old one and no `since` moves. A label that's asleep learns of it at its next waking, so it may be up to a minute late for an end that's brought forward.
 - READY gives a draft's labels their stages too. A label of the wrong size is `waiting`, whatever it reports. One that hasn't woken since the version without promotions isn't `loaded`, as that version didn't save what it had sent.
 - A removed label keeps its picture, and gets no replies. If it's added again with the same key, its count of wakings carries on, however long it was away. With a new key, it starts again. Those counts are kept for good, and don't count toward the 50,000 labels.
 - A token is one word if it has no ASCII white space. Other spaces, such as a no-break one, are part of the word, as they are in AUTH.
