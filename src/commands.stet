@@ -44,6 +44,7 @@ pub fn run(line: [u8]) -> Text {
     ["OFFER", name, id, price, file] =>
       offer(parse_name(name), parse_id(id), parse_name(price), parse_picture(file))
     ["LAUNCH", name] => launch(parse_name(name))
+    ["UNTIL", name, ends] => move_end(parse_name(name), parse_time(ends))
     ["DROP", name] => drop(parse_name(name), none)
     ["DROP", name, id] => drop(parse_name(name), parse_id(id))
     ["PROMOS"] => listing.promotions(database.state(), Clock.now())
@@ -106,6 +107,15 @@ fn offer(name: PromotionName, id: LabelId, price: PriceName, wanted: Picture) ->
 
 fn launch(name: PromotionName) -> Text {
   calendar.change((state, tx) => state.launch(name, tx.now))
+  "OK"
+}
+
+fn move_end(name: PromotionName, ends: Moment) -> Text {
+  calendar.change((state, tx) => {
+    tx.allow_when_full()
+    state.move_end(name, ends, tx.now)
+  })
+
   "OK"
 }
 

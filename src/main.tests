@@ -825,6 +825,11 @@ fn confirm(edit device: Device, price: Int) {
   expect device.screen == pixels(price)
 }
 
+// What the label would show if it applied the patch that it holds.
+fn held_picture(device: Device) -> List<u8> {
+  firmware.patched(device.screen, 296, device.pieces.values().flat_map(piece => piece))
+}
+
 fn price_since(id: u32) -> Moment {
   status = command("STATUS {id}")
   field = status.words().filter_map(word => word.strip_prefix("since="))[0]
@@ -873,8 +878,7 @@ test "regular prices carry on under an offer, which ends even while the server i
     expect untimed("STATUS 1") == [on_offer, "next=23", promo]
 
     confirm(edit device, 14)
-    held = device.pieces.values().flat_map(piece => piece)
-    expect firmware.patched(device.screen, 296, held) == pixels(23)
+    expect held_picture(device) == pixels(23)
     expect command("CANCEL 1") == "OK" and untimed("STATUS 1") == [on_offer, promo]
 
     send_sigterm()
@@ -996,6 +1000,136 @@ test "a label is showing from its report of the picture until it's told another,
   })
 }
 
+// ## Moving an end
+
+// Sets up labels whose regular price is 19, and that have confirmed the 14 of `week`. It began a
+// minute before the moment that's returned, and ends that long after it.
+fn running_week(ids: [u32], lasts: Duration) -> (List<Device>, Moment) {
+  var devices = ids.map(id => showing(19, id))
+  t = server_time() + 30s
+  launch("week", t - 60s, t + lasts, ids, 14)
+  for edit device in devices { confirm(edit device, 14) }
+  skip_to(t)
+  (devices, t)
+}
+
+test "nothing happens at the old end of a promotion that's made longer" {
+  with_server(() => {
+    var (devices, t) = running_week([1, 2], 10s)
+    since = price_since(1)
+    skip_to(t + 2s)
+    expect command("UNTIL week {t + 100s}") == "OK"
+    times = "starts={t - 60s} ends={t + 100s}"
+    expect listed("PROMOS") == ["week running labels=2 {times}"] and price_since(1) == since
+    expect listed("STATUS 1") == ["1 current ok shows=14 wants=14", "promo=week price=14 {times}"]
+
+    skip_to(t + 11s)
+    expect listed("STALE").is_empty()
+    expect listed("READY week") == ["1 14 showing ok", "2 14 showing ok"]
+    expect wake(edit devices[0]) == ["sleep 60"] and price_since(1) == since
+  })
+}
+
+test "a label wakes on time for an end that's brought forward" {
+  with_server(() => {
+    var (devices, t) = running_week([1], 600s)
+    expect command("UNTIL week {t + 10s}") == "OK"
+    skip_to(t + 4s)
+    expect wake(edit devices[0]) == ["sleep 6"]
+
+    skip_to(t + 10s)
+    expect listed("PROMOS").is_empty() and listed("STALE") == ["1 stale ok shows=14 wants=19"]
+    expect price_since(1) == t + 10s
+    expect wake(edit devices[0]) == ["show patch"] and devices[0].screen == pixels(19)
+  })
+}
+
+test "the regular price that's in force at the new end is sent ahead, and none is lost" {
+  with_server(() => {
+    is_longer = each(true, false)
+    (old_end, new_end, price) = if is_longer { (10s, 20s, 23) } else { (20s, 16s, 21) }
+    var (devices, t) = running_week([1], old_end)
+    edit device = devices[0]
+    run_all(["SET 1 21 {upload(21)} {t + 15s}", "SET 1 23 {upload(23)} {t + 18s}"])
+    confirm(edit device, 14)
+    expect command("UNTIL week {t + new_end}") == "OK"
+    expect listed("STATUS 1")[1..3] == ["next=21 starts={t + 15s}", "next=23 starts={t + 18s}"]
+
+    expect wake(edit device) == ["piece", "piece"] and held_picture(device) == pixels(price)
+    wait(settle(edit device))
+    expect device.screen == pixels(14) and t + new_end <= server_time() < t + new_end + 1200ms
+    expect wake(edit device) == ["show patch"] and device.screen == pixels(price)
+    expect price_since(1) == t + new_end
+  })
+}
+
+test "a draft's end can be moved, and so can a scheduled promotion's, even to where it is" {
+  with_server(() => {
+    _ = showing(19)
+    t = server_time()
+    run_all(draft("x", t + 100s, t + 200s, [1], 14) + ["UNTIL x {t + 300s}"])
+    expect listed("PROMOS") == ["x draft labels=1 starts={t + 100s} ends={t + 300s}"]
+    expect listed("STATUS 1") == ["1 current ok shows=19 wants=19"]
+    run_all(["LAUNCH x", "UNTIL x {t + 150s}", "UNTIL x {t + 150s}"])
+    expect listed("PROMOS") == ["x scheduled labels=1 starts={t + 100s} ends={t + 150s}"]
+  })
+}
+
+test "UNTIL gets the first refusal that fits, and can't bring back a promotion that has ended" {
+  with_server(() => {
+    (_, t) = running_week([1], 5s)
+    for (arguments, reason) in [
+      ("week", "unknown"),
+      ("other tomorrow", "bad"),
+      ("{"x".repeat(65)} {t + 50s}", "bad"),
+      ("other {t - 10s}", "missing"),
+      ("week {t - 60s}", "bad"),
+      ("week {t - 10s}", "past"),
+    ] {
+      expect command("UNTIL {arguments}") == "ERR {reason}"
+    }
+
+    expect listed("PROMOS") == ["week running labels=1 starts={t - 60s} ends={t + 5s}"]
+    skip_to(t + 5s)
+    expect command("UNTIL week {t + 50s}") == "ERR missing"
+    expect listed("STATUS 1") == ["1 stale ok shows=14 wants=19"]
+  })
+}
+
+test "a moved end survives a power failure, though the old one passes while the server is down" {
+  with_server(() => {
+    (_, t) = running_week([1], 5s)
+    expect command("UNTIL week {t + 600s}") == "OK"
+    power_loss()
+    wait(10s)
+    start([])
+    expect listed("PROMOS") == ["week running labels=1 starts={t - 60s} ends={t + 600s}"]
+    expect listed("STALE").is_empty()
+  })
+}
+
+test "an end can't run into another launched promotion on one of its labels" {
+  with_server(() => {
+    run_all([1, 2, 3, 256].flat_map(id => ["ADD {id} 296 128 {key}", "SET {id} 19 {upload(19)}"]))
+    t = server_time()
+    launch("a", t + each(0s, 1m), t + 1h, [256, 2, 1], 14)
+    launch("b", t + 2h, t + 3h, [256], 13)
+    launch("c", t + 4h, t + 5h, [2], 12)
+    launch("apart", t + 1h, t + 9h, [3], 11)
+    run_all(draft("d", t + 1h, t + 2h, [1], 10))
+
+    before = command("PROMOS")
+    expect command("UNTIL a {t + 2h + 1ms}") == "ERR overlap 256"
+    expect command("UNTIL a 9999-12-31T23:59:59Z") == "ERR overlap 2"
+    expect command("PROMOS") == before
+
+    // It may touch the next one. A draft is in nobody's way, and is checked when it's launched.
+    run_all(["UNTIL a {t + 2h}", "UNTIL d {t + 9h}"])
+    expect command("LAUNCH d") == "ERR overlap 1"
+    run_all(["UNTIL a {t + 1h}", "LAUNCH d"])
+  })
+}
+
 // ## Secrets
 
 // Returns all that the staff are told, and the log, in a shop whose label has this key. Times are
@@ -1016,6 +1150,7 @@ fn seen_with_key(secret: Str) -> List<Text> {
       "PROMO x 9000-01-01T00:00:00Z 9001-01-01T00:00:00Z",
       offer("x", 1, 12),
       "LAUNCH x",
+      "UNTIL x 9002-01-01T00:00:00Z",
       "PROMOS",
       "READY x",
       "STATUS 1",

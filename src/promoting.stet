@@ -246,6 +246,21 @@ fn State.fault(self, id: LabelId, launched: Promotion, now: Moment) -> Fault? {
   if @bookings(id).any(it => it.promotion.overlaps(launched)) { :overlap } else { none }
 }
 
+pub fn State.move_end(edit self, name: PromotionName, ends: Moment, now: Moment) {
+  promotion = @promotion(name)
+  if ends <= promotion.starts { fail Rejection.bad }
+  if ends <= now { fail Rejection.past }
+
+  moved = Promotion { ..promotion, ends }
+  for id in @labels_in(name) {
+    if @bookings(id).any(it => it.name != name and it.promotion.overlaps(moved)) {
+      fail LabelAtFault { id, fault: :overlap }
+    }
+  }
+
+  @promotions.put(name, moved)
+}
+
 pub fn State.drop_offer(edit self, name: PromotionName, id: LabelId, now: Moment) {
   claim succeeds == ((old @promotions).has(name) and (old @offers).has((id, name)))
   claim if fails { identical(self, old self) } else { not @offers.has((id, name)) }

@@ -13,7 +13,7 @@ pub type Rejection =
   | empty     // The draft has no labels.
   | busy      // The server can't make the list just now.
 
-// Why a label stops a launch. Staff get "ERR", the fault's name and the id.
+// Why a label stops a launch or a later end. Staff get "ERR", the fault's name and the id.
 pub data LabelAtFault { id: LabelId, fault: Fault }
 
 pub type Fault =
