@@ -1314,3 +1314,40 @@ test "whatever fails, a launch, a drop or an end takes effect on all of its labe
     expect listed("LIST") == [1, 2, 3].map(id => "{id} stale silent wants={price}")
   })
 }
+
+test "when an end is moved as the next draft is launched and a price is set, they never overlap" {
+  with_server(() => {
+    run_all([1, 2].flat_map(id => ["ADD {id} 296 128 {key}", "SET {id} 10 {upload(10)}"]))
+    t = server_time()
+    launch("a", t, t + 1h, [1, 2], 11)
+    run_all(draft("b", t + 1h, t + 2h, [1, 2], 12))
+    lines: List<Text> = ["UNTIL a {t + 2h}", "LAUNCH b", "SET 1 13 {upload(13)}"]
+    replies = simulate(only: [], () => tasks.map_index(3, n => command(lines[n], "staff-{n}")))
+
+    winner = if replies[0] == "OK" { 11 } else { 12 }
+    expect replies[..2].sorted() == ["ERR overlap 1", "OK"] and replies[2] == "OK"
+    skip_to(t + 1h)
+    expect listed("LIST") == [1, 2].map(id => "{id} stale silent wants={winner}")
+    skip_to(t + 2h)
+    expect listed("LIST") == ["1 stale silent wants=13", "2 stale silent wants=10"]
+  })
+}
+
+test "whatever fails, an end moves for all of its labels or for none" {
+  with_server(() => {
+    run_all([1, 2, 3].flat_map(id => ["ADD {id} 296 128 {key}", "SET {id} 10 {upload(10)}"]))
+    t = server_time()
+    (before, after) = (t + 24h, t + each(12h, 48h))
+    launch("x", t, before, [1, 2, 3], 11)
+    reply = simulate(() => command("UNTIL x {after}"))
+
+    ends = if reply == "OK" or command("PROMOS").ends_with("{after}") { after } else { before }
+    for id in 1..=3 {
+      expect listed("STATUS {id}")
+        == ["{id} stale silent wants=11", "promo=x price=11 starts={t} ends={ends}"]
+    }
+
+    skip_to(ends)
+    expect listed("LIST") == [1, 2, 3].map(id => "{id} stale silent wants=10")
+  })
+}

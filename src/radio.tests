@@ -8,7 +8,7 @@ import ./firmware { Device }
 import ./listing
 import ./patch
 import ./picture { Panel, Picture }
-import ./rejection { LabelAtFault }
+import ./rejection { LabelAtFault, Rejection }
 import ./state { State }
 
 const price_count = 4
@@ -117,6 +117,21 @@ fn Shelf.promote(edit self, edit server: Server, edit rng: random.Rng) {
   } else {
     server.state.launch(name, now)
     @sales.push(sale)
+  }
+}
+
+fn Shelf.move_an_end(edit self, edit server: Server, edit rng: random.Rng) {
+  now = server.now
+  sale = rng.choice(@sales.filter(it => it.ends > now)) else return
+  (name, starts, ends) = (copy sale.name, sale.starts, now + 1h * (1 + rng.below(5)))
+  server.catch_up()
+  if ends <= starts {
+    expect server.state.move_end(name, ends, now) fails Rejection.bad
+  } else if @sales.any(it => it.name != name and max(it.starts, starts) < min(it.ends, ends)) {
+    expect server.state.move_end(name, ends, now) fails LabelAtFault { fault: :overlap, .. }
+  } else {
+    server.state.move_end(name, ends, now)
+    if edit @sales.first_where(it => it.name == name) is some(moved) { moved.ends = ends }
   }
 }
 
@@ -236,6 +251,7 @@ fn Shelf.take_random_step(edit self, edit server: Server, edit rng: random.Rng) 
     26..=29 if @is_added => @promote(edit server, edit rng)
     30 => @drop_a_sale(edit server, is_whole: rng.below(2) == 0)
     31 => server.catch_up()
+    32 | 33 => @move_an_end(edit server, edit rng)
     else => @wake(edit server, edit rng, percent_lost: 25)
   }
 }

@@ -194,9 +194,12 @@ def new_picture():
     return upload(296, 128, rng.randbytes(37 * 128))
 
 
+def written(moment):
+    return datetime.datetime.fromtimestamp(moment, datetime.timezone.utc).isoformat()
+
+
 def promo(staff, name, ends):
-    end = datetime.datetime.fromtimestamp(ends, datetime.timezone.utc).isoformat()
-    return command(staff, f"PROMO {name} 2000-01-01T00:00:00Z {end}")
+    return command(staff, f"PROMO {name} 2000-01-01T00:00:00Z {written(ends)}")
 
 
 def fill_draft(staff, name, ends, count):
@@ -225,6 +228,29 @@ with server("drafts", STET_MEMORY="64M") as (_, staff):
     time.sleep(ends - time.time())
     assert command(staff, "PROMOS") == "OK 0"
     assert fill_draft(staff, "0", ends + 3600, 800) == "OK" and command(staff, "LAUNCH 0") == "OK"
+
+for label in labels:
+    label.socket.close()
+
+
+# An end can be moved while drafts fill the memory, and it's kept though the server is then killed.
+with server("until", STET_MEMORY="64M") as (_, staff):
+    labels = [add(staff, n, 296, 128, room=8) for n in range(800)]
+    for label in labels:
+        set_picture(staff, label, rng.randbytes(37 * 128))
+
+    now = int(time.time())
+    assert fill_draft(staff, "week", now + 600, 800) == "OK"
+    assert command(staff, "LAUNCH week") == "OK"
+    replies = (fill_draft(staff, name, now + 600, 800) for name in itertools.count())
+    assert next(reply for reply in replies if reply != "OK") == "ERR full"
+    assert command(staff, f"UNTIL week {written(now + 900)}") == "OK"
+    assert set(wake({label: label.screen for label in labels})) == {PIECE}
+
+with server("until", STET_MEMORY="64M") as (_, staff):
+    end = written(now + 900).replace("+00:00", ".000Z")
+    assert listed(staff, "PROMOS")[-1].split() == [
+        "week", "running", "labels=800", "starts=2000-01-01T00:00:00.000Z", f"ends={end}"]
 
 
 # The server is killed later and later in a launch of 5,000 labels, and at last after its reply.
