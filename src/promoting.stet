@@ -247,6 +247,34 @@ fn State.fault(self, id: LabelId, launched: Promotion, now: Moment) -> Fault? {
 }
 
 pub fn State.move_end(edit self, name: PromotionName, ends: Moment, now: Moment) {
+  claim succeeds == (old self).can_end_at(name, ends, now)
+  claim if (old self).is_valid() { @is_valid() }
+
+  // **All or none.** Like a launch, it writes just one row, and so no regular price.
+  claim @differs_only_in_promotion(old self, name)
+  claim if fails { identical(self, old self) }
+  claim if succeeds and (old @promotions).row(name) is some(before) {
+    @promotions.row(name) == Promotion { ..before, ends }
+  }
+
+  // No offer is interrupted before the new end, or outlasts it.
+  claim if succeeds {
+    every id: LabelId, moment: Moment {
+      if moment >= ends {
+        not @is_running(name, id, moment)
+      } else if moment >= now and (old self).is_running(name, id, now) {
+        @is_running(name, id, moment)
+      }
+    }
+  }
+
+  // No other promotion ever stands in the way of a draft, or of an end that's no later.
+  claim if (old self).is_valid() and (old @promotions).row(name) is some(before) {
+    if before.starts < ends and now < ends and (before.phase is :draft or ends <= before.ends) {
+      succeeds
+    }
+  }
+
   promotion = @promotion(name)
   if ends <= promotion.starts { fail Rejection.bad }
   if ends <= now { fail Rejection.past }
@@ -259,6 +287,19 @@ pub fn State.move_end(edit self, name: PromotionName, ends: Moment, now: Moment)
   }
 
   @promotions.put(name, moved)
+}
+
+// Whether that's after its start and still to come, and would give no label two offers at once.
+spec fn State.can_end_at(self, name: PromotionName, ends: Moment, now: Moment) -> Bool {
+  promotion = @promotions.row(name) else return false
+  promotion.starts < ends and now < ends and every id: LabelId, other: PromotionName {
+    if other != name
+        and @offers.has((id, name))
+        and @offers.has((id, other))
+        and @promotions.row(other) is some(it) {
+      not it.overlaps(Promotion { ..promotion, ends })
+    }
+  }
 }
 
 pub fn State.drop_offer(edit self, name: PromotionName, id: LabelId, now: Moment) {
