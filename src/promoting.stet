@@ -280,25 +280,45 @@ pub fn State.move_end(edit self, name: PromotionName, ends: Moment, now: Moment)
   if ends <= now { fail Rejection.past }
 
   moved = Promotion { ..promotion, ends }
-  for id in @labels_in(name) {
-    if @bookings(id).any(it => it.name != name and it.promotion.overlaps(moved)) {
-      fail LabelAtFault { id, fault: :overlap }
-    }
+  if @first_overlap(name, moved) is some(id) { fail LabelAtFault { id, fault: :overlap } }
+  @promotions.put(name, moved)
+}
+
+// The lowest of a promotion's labels that would have two offers at once, if it became `moved`.
+// This has to work when memory is short, so it makes no list of them.
+fn State.first_overlap(self, name: PromotionName, moved: Promotion) -> LabelId? {
+  claim if result is some(id) {
+    @would_overlap(id, name, moved)
+  } else {
+    every id: LabelId { not @would_overlap(id, name, moved) }
   }
 
-  @promotions.put(name, moved)
+  for row in @offers.all_with_key(it => it.promotion, name) {
+    invariant every id: LabelId {
+      if @would_overlap(id, name, moved) { _rest.rows_left().has((id, name)) }
+    }
+
+    (id, _) = row.key()
+    if @bookings(id).any(it => it.name != name and it.promotion.overlaps(moved)) { return id }
+  }
+
+  none
 }
 
 // Whether that's after its start and still to come, and would give no label two offers at once.
 spec fn State.can_end_at(self, name: PromotionName, ends: Moment, now: Moment) -> Bool {
   promotion = @promotions.row(name) else return false
-  promotion.starts < ends and now < ends and every id: LabelId, other: PromotionName {
-    if other != name
-        and @offers.has((id, name))
-        and @offers.has((id, other))
-        and @promotions.row(other) is some(it) {
-      not it.overlaps(Promotion { ..promotion, ends })
-    }
+  promotion.starts < ends and now < ends and every id: LabelId {
+    not @would_overlap(id, name, Promotion { ..promotion, ends })
+  }
+}
+
+spec fn State.would_overlap(self, id: LabelId, name: PromotionName, moved: Promotion) -> Bool {
+  @offers.has((id, name)) and any other: PromotionName {
+    other != name
+      and @offers.has((id, other))
+      and @promotions.row(other) is some(it)
+      and it.overlaps(moved)
   }
 }
 

@@ -1,3 +1,5 @@
+import tasks
+
 const panel: Panel = Panel { width: 8, height: 1 }
 
 fn at(seconds: Int) -> Moment { Moment.from_seconds(seconds) }
@@ -61,4 +63,20 @@ test "there's room for 50,000 labels, and for another once one is removed" {
   expect state.add_label(7, panel, key) fails :exists
   state.remove_label(7)
   expect state.add_label(50_000, panel, key) succeeds
+}
+
+// A full store leaves a command very little memory.
+test "checking a new end needs no memory for each label" {
+  var state = State {}
+  state.add_draft("a", at(0), at(2), at(0))
+  for id in u32(0)..5000 {
+    state.add_label(id, panel, List.filled(16, u8(0)))
+    state.set_pixels(id, 10)
+    state.put_offer("a", id, "1.49", Picture { panel, bytes: [20] })
+  }
+
+  state.launch("a", at(0))
+  moved = Promotion { ..state.promotion("a"), ends: at(3) }
+  limits = tasks.Limits { memory: 64 << 10 }
+  expect tasks.isolated(limits: limits, () => state.first_overlap("a", moved)) is none
 }
