@@ -49,6 +49,7 @@ Each is one line, over TCP. The reply is `OK`, or `ERR` and a word. A listing is
 | `PROMO name start end` | Makes an empty draft of a promotion. Names and times are as in SET, but the start may have passed. |
 | `OFFER name id price picture` | Puts a label's offer in a draft, replacing any that it had there. |
 | `LAUNCH name` | Commits the whole draft. Until then, it affects no label. `ERR unpriced id` or `ERR overlap id` names the lowest label that stops it. |
+| `UNTIL name end` | Moves a promotion's end, earlier or later, even while it runs. `ERR overlap id` names the lowest label on which it would run into another launched promotion. Choose an earlier end, or take that label out of one of them. |
 | `DROP name [id]` | Deletes a promotion, or takes one label out of it, at once, even while it runs. |
 | `PROMOS` | Lists the promotions by start and then by name, as `name state labels=n starts=… ends=…`. The state is `draft`, `scheduled` or `running`. |
 | `READY name` | Lists its labels by id, as `id price stage health`. |
@@ -67,11 +68,11 @@ An `unpriced` label has no price that has started, so it may still show an old o
 
 ## Limits
 - There's room for 200 promotions.
-- Wakings wait while a promotion is dropped or ends, which takes under a second for 50,000 labels. READY takes about 2 s for that many, and longer with larger pictures.
+- Wakings wait while a promotion is dropped or ends, which takes under a second for 50,000 labels. They wait for UNTIL too, which takes about 0.2 s if each of those labels is in four promotions. READY takes about 2 s for that many, and longer with larger pictures.
 - Data from before promotions still opens, but an earlier version can't open this one's.
 - A PBM file with a comment after its height is refused.
 - With memory at its fullest, several listings at once may be cut off.
-- Data that already fills the memory limit can block wakings until the limit is raised. It can also keep an ended promotion's memory from being freed by itself.
+- Data that already fills the memory limit can block wakings until the limit is raised. It can also keep an ended promotion's memory from being freed by itself, and a very large promotion from being dropped all at once.
 - A count of wakings that an earlier version's FORGET dropped is gone. Give such a label a new key, or a recording of one of its old WAKEs could be believed.
 
 ## What's proved
@@ -95,9 +96,10 @@ A label's *current price* is its running offer, or else its regular price.
 
 **For promotions:**
 - **A label is only told to show an offer that's running,** or its regular price if none is. **No label ever has two running.**
-- **Making, launching, dropping or ending a promotion never changes a regular price.** Nor do SET, CANCEL or a waking change an offer.
+- **Making, launching, dropping or ending a promotion, or moving its end, never changes a regular price.** Nor do SET, CANCEL or a waking change an offer.
 - **A launch changes just the promotion's own row, which all its offers go by, and a refused one changes nothing.** That a crash leaves it whole rests on the store, and is tested.
-- **PROMO, OFFER, LAUNCH and DROP succeed exactly when they're valid,** unless memory is short or the save fails. Dropping removes just the offers that were named, and none starts or ends early by itself. Which error a refusal gives, which label it names, and that a promotion is gone at its end are only tested.
+- **UNTIL changes just the end in that same row, and a refused one changes nothing.** A running offer carries on up to the new end, and none outlasts it. No other promotion can stop a draft's end from being moved, or any end from being brought forward. That it survives a crash, works when memory is short, and can't bring back a promotion that has ended are only tested.
+- **PROMO, OFFER, LAUNCH, UNTIL and DROP succeed exactly when they're valid,** unless memory is short or the save fails. Dropping removes just the offers that were named, and none starts or ends early by itself. Which error a refusal gives, which label it names, and that a promotion is gone at its end are only tested.
 - **A picture is only sent ahead if it's due to become current,** so one that an offer wholly hides isn't. No picture that's due is left out of a label's upcoming ones, or comes up there late.
 - **Each label's stage is `showing`, `loaded` or `waiting` by the rule above.** Writing out READY, PROMOS and STATUS, and the time in `since`, are only tested.
 
@@ -107,4 +109,4 @@ A label's *current price* is its running offer, or else its regular price.
 
 **Where the proofs stop.** Pictures and transfers are told apart by 64 bits of SHA-256, and nothing proves that two never share those. The proofs trust the store, and don't rule out a panic, which would leave one waking or command unanswered.
 
-The rest is only tested. That includes the packets' bytes, reading commands, settings and PBM files, that every token which the server starts with can sign in, and passing the right time to the proved code. The tests also run three labels over a link that loses, repeats and reorders packets, while their batteries change and staff run promotions, remove them and add them again. They crash the server as it saves, and drive the built program with 500 labels, with the largest picture, with its memory full, and through a crash in a launch of 5,000.
+The rest is only tested. That includes the packets' bytes, reading commands, settings and PBM files, that every token which the server starts with can sign in, and passing the right time to the proved code. The tests also run three labels over a link that loses, repeats and reorders packets, while their batteries change and staff run promotions, move their ends, and remove the labels and add them again. They crash the server as it saves, and drive the built program with 500 labels, with the largest picture, with its memory full, and through a crash in a launch of 5,000.
