@@ -76,37 +76,46 @@ An `unpriced` label has no price that has started, so it may still show an old o
 - A count of wakings that an earlier version's FORGET dropped is gone. Give such a label a new key, or a recording of one of its old WAKEs could be believed.
 
 ## What's proved
-A label's *current price* is its running offer, or else its regular price.
+A label's *current price* is its running offer, or else its regular price. A *transfer* is the full image or the rectangles that a label collects, in pieces.
+
+These rules are about what the server decides. **That it always replies isn't proved.** If memory runs short, a save fails or the code panics, a waking goes unanswered or a valid command fails, and that can happen again at every try.
 
 **At each waking,** going by what the label reports:
 - **A label is told to show a picture exactly when** it doesn't show its current price, is the size it was added with, has at least 2.4 V, and reports every piece of the transfer for that price.
 - **That transfer gives exactly the price's picture.** It's the full image, or rectangles that turn the picture which the label reported into it, pixel for pixel, and paint nothing past its edges.
-- **A label with an old price always gets a piece or a SHOW,** if it's the right size and has the battery. The pieces are true pieces of that transfer, beginning with the first that it lacks, and as many as it can take. That the transfer then ends, over a bad link, is only tested.
-- **A partial update is never chosen when a full one costs less,** nor the other way round, by the costs in NOTES.md. The rectangles may not be the cheapest possible.
+- **A label with an old price is only ever answered with pieces or a SHOW,** if it's the right size and has the battery. The pieces are true pieces of that transfer, beginning with the first that it lacks, and as many as it can take. That the transfer then ends, over a bad link, is only tested.
+- **A partial update is never chosen when a full one costs less,** nor the other way round, by the costs in NOTES.md. The rectangles may not be the cheapest possible, and a label whose picture the server doesn't know gets a full image.
 - **There are never more than eight quick refreshes in a row,** and a label is only cleaned in the quiet hours. One that's due for cleaning and has nothing left to collect gets it, unless its next picture is due within a minute. Turning the time into a local hour is only tested.
-- **A label that has collected a price isn't told to sleep a second past its start,** if it has the battery to show it.
-- **A WAKE counts only if it's newer than the last one answered under its key, whatever staff do.** Each answer raises that count to the WAKE's number, and no change to the saved data lowers one.
+- **A label that has collected a price is told to wake no later than a second after it starts,** if it has the battery to show it.
+- **A WAKE counts only if it's newer than the last one answered under its key, whatever staff do.** So none is answered twice.
 
 **For staff:**
-- **STALE finds every label that the server has,** unless its latest report was of its current price's picture and it hasn't since been told to show another. A label that reports its current price's picture, and the right size, comes off the list. Sorting the list and writing it out are only tested.
+- **A label is off STALE only if its last accepted report was of its current price's picture,** and it hasn't since been told to show another. One that reports that picture, and the right size, comes off the list. Falling silent doesn't put it back, so look for `silent` in LIST too.
 - **Setting a price keeps the other upcoming ones,** in order, apart from one with the same start. Canceling drops just those that haven't started. The latest to have started is the regular price.
-- **Adding, removing, setting and canceling succeed exactly when they're valid,** unless memory is short or the save fails. Neither they nor a waking change any other label or its offers. Which error a refusal gives is only tested.
-- **ADD, SET, PROMO and OFFER first check that there's memory to spare.** That it's enough for wakings and a listing is only tested.
-- **Every change keeps just the pictures that the labels and their offers need,** each of the right size and under its own fingerprint. The proofs about transfers rest on this. It isn't checked of data that's loaded, but a save does check that each label and offer it changes has its pictures.
+- **ADD, REMOVE, SET and CANCEL succeed exactly when they're valid.** Neither they nor a waking change any other label or its offers.
+- **ADD, SET, PROMO and OFFER first check that there's memory to spare.** That this leaves enough for wakings and a listing is only tested, with limits of 64 and 80 MB. With a smaller limit it may not: [REVIEWS.md](REVIEWS.md) has a case at 32 MB in which labels stop being updated.
+- **The server keeps every picture that a label or an offer needs, and no others.** Each is the size of its label.
 
 **For promotions:**
 - **A label is only told to show an offer that's running,** or its regular price if none is. **No label ever has two running.**
 - **Making, launching, dropping or ending a promotion, or moving its end, never changes a regular price.** Nor do SET, CANCEL or a waking change an offer.
-- **A launch changes just the promotion's own row, which all its offers go by, and a refused one changes nothing.** That a crash leaves it whole rests on the store, and is tested.
-- **UNTIL changes just the end in that same row, and a refused one changes nothing.** A running offer carries on up to the new end, and none outlasts it. No other promotion can stop a draft's end from being moved, or any end from being brought forward. That it survives a crash, works when memory is short, and can't bring back a promotion that has ended are only tested.
-- **PROMO, OFFER, LAUNCH, UNTIL and DROP succeed exactly when they're valid,** unless memory is short or the save fails. Dropping removes just the offers that were named, and none starts or ends early by itself. Which error a refusal gives, which label it names, and that a promotion is gone at its end are only tested.
-- **A picture is only sent ahead if it's due to become current,** so one that an offer wholly hides isn't. No picture that's due is left out of a label's upcoming ones, or comes up there late.
-- **Each label's stage is `showing`, `loaded` or `waiting` by the rule above.** Writing out READY, PROMOS and STATUS, and the time in `since`, are only tested.
+- **LAUNCH and UNTIL take effect on all of a promotion's labels together, and change nothing if they're refused.**
+- **UNTIL changes just the end.** A running offer carries on up to the new end, and none outlasts it. No other promotion can stop a draft's end from being moved, or any end from being brought forward.
+- **PROMO, OFFER, LAUNCH, UNTIL and DROP succeed exactly when they're valid.** DROP removes just the offers that were named, and no offer starts or ends early by itself. It's only tested that a promotion is gone at its end, so that LAUNCH or UNTIL can't bring it back.
+- **A picture is only sent ahead if it's due to become current,** so one that an offer wholly hides isn't. The one that's sent is the next different picture that the label has to show.
+- **In READY, a label is `showing`, `loaded` or `waiting` by the rule under "Staff commands".**
 
 **Who may do what:**
-- **No command runs until a token has been accepted,** and no report is recorded unless it passed the check of its tag with the label's present key. Replies are made from the order that was saved. The two checks themselves are only tested.
+- **No command runs until a token has been accepted,** and no WAKE is recorded unless its tag was accepted under the label's present key. Those two checks themselves are only tested. What a label is told is saved before it's sent.
 - **A label's key makes no difference to STATUS, or to its line in a listing.** That it makes none to the other replies to staff, or to the log, is only tested. Timing isn't covered.
 
-**Where the proofs stop.** Pictures and transfers are told apart by 64 bits of SHA-256, and nothing proves that two never share those. The proofs trust the store, and don't rule out a panic, which would leave one waking or command unanswered.
+**Where the proofs stop.** Pictures and transfers are told apart by 64 bits of SHA-256, and nothing proves that two never share those. The proofs trust the machine's clock. They also trust the store to save each change whole, even in a crash, and to give back what was saved. Data that's loaded isn't checked against these rules.
 
-The rest is only tested. That includes the packets' bytes, reading commands, settings and PBM files, that every token which the server starts with can sign in, and passing the right time to the proved code. The tests also run three labels over a link that loses, repeats and reorders packets, while their batteries change and staff run promotions, move their ends, and remove the labels and add them again. They crash the server as it saves, and drive the built program with 500 labels, with the largest picture, with its memory full, and through a crash in a launch of 5,000.
+The rest is only tested. That includes:
+- reading commands, settings and PBM files, the packets' bytes, and passing the right time to the proved code
+- which error a refusal gives, and which label it names
+- sorting and writing out the listings, and the time in `since`
+- that UNTIL and DROP work when memory is short
+- that every token which the server starts with can sign in
+
+The tests also run three labels over a link that loses, repeats and reorders packets, while their batteries change and staff run promotions, move their ends, and remove the labels and add them again. They crash the server as it saves, and drive the built program with 500 labels, with the largest picture, with its memory full, and through a crash in a launch of 5,000.
