@@ -33,3 +33,37 @@ README.md or NOTES.md allows each of these. All were tried, and could hurt a use
 - A promotion of 50,000 labels with the longest names, through launch, UNTIL, its end and a restart. 1,000 labels in 200 launched promotions each. Awkward pictures at the largest size, which take up to 3 ms a waking.
 - Memory filled at 64, 128 and 512 MB. At 64 MB, over a million wakings were then all answered, while the log was rewritten.
 - Data that was damaged, missing, reached through a link, replaced while in use, or opened twice. A file cut short after a clean stop is refused. One cut short after a kill opens without the lost writes, and only the log hints at it, since the store can't tell that from a torn write.
+
+## 2027-01-08, at 5a3b186
+This looked where the review above didn't: at labels that keep their own time, a failing disk, older data, time zones and the limits taken together. One new bug was found. The memory bug above is still open.
+
+### Bug: when many labels collect large changes, replies come too late for any to use
+**Input.** Start on empty data, with the default memory limit. Each label behaves as demo/label.py does: it has room for 4 pieces, listens for up to 1 s, and wakes again 1 s later, whether or not it heard anything.
+1. Add 5,000 labels of 800x480. SET a picture of random bytes on them, standing in for a dithered photo, and have each report it in one WAKE.
+2. SET a new price on each, with another such picture. That's 500 pieces for a label.
+3. Let the labels wake by their own clocks, with their first wakings spread over a minute.
+
+**The right answer.** A busy server may leave some wakings unanswered, but the labels that it answers have to hear it, so that the prices arrive. SPEC.md is about "brief waking moments" and saving the battery, NOTES.md has room for 50,000 labels, and no limit is given on how many may collect at once. The server can do the work: with labels that listen for 10 s, the same steps updated all 5,000 in 7.5 minutes.
+
+**What it did.** After 15 minutes, none of the 5,000 showed its new price, and they held 159 of their 500 pieces on average. From the second minute on, 92% of wakings heard nothing. In five separate minutes, not one of about 150,000 did. The server kept sending over 300,000 pieces in most minutes, but they came after their labels had stopped listening. The labels spent their batteries all that time. STALE listed them all, but those that were looked at were `ok`, with a recent `heard`, and the log gave no sign. A second, shorter run did the same, as did one with 8,000 labels.
+
+Other labels suffer too. During the second run, demo/label.py itself was given demo/1.99.pbm on a 296x128 label, which takes about 15 s on an idle server. After 150 s it had 24 of its 50 pieces.
+
+For a quick look, do steps 1 and 2 with 2,400 labels, and send one WAKE from each at once. All are answered, and the last after 1.15 s.
+
+Where it begins, on a machine of 4 cores:
+- With random pictures of 1024x1024, about 63% of wakings heard nothing with 1,500 labels, and up to 60% with 900. Those kept collecting, slowly.
+- These finished, though many wakings were lost: 18,000 labels of 800x480 with a change like a block of text, in 131 s, and 19,000 of 296x128 with random pictures, all waking in the same second, in 41 s.
+
+### Known gaps, for the owner to decide
+README.md allows each of these. All were tried, and could hurt a user.
+- **The cure for a lost count takes a label out of its promotions.** After REMOVE, ADD and SET, the label showed 1.99 while its promotion of 1.49 ran, and STALE gave `OK 0`. OFFER gets `ERR launched`, so only another promotion can put it back.
+- **A regular price that an offer hides is in no listing.** A mistyped SET of 19.9 during a promotion got `OK`, and was in neither STATUS nor LIST. Staff can't check it before the promotion ends and the label shows it.
+- **Wakings wait for LAUNCH, which README.md's limits don't say.** For 50,000 labels that are each in 200 promotions, a LAUNCH took 2 to 3 s, and so did UNTIL, during which no other change could run.
+
+### Also tried, with nothing wrong
+- 50,000 labels with 16 upcoming prices each and the longest names. 50,000 labels in all 200 promotions, through UNTIL, STALE, READY, DROP and a restart. READY for 5,000 labels of 800x480, during which wakings were answered within 3 ms.
+- Memory filled at five limits from 64 MB to 2 GB, with labels from 8x8 to 1024x1024, and then wakings, listings, a restart, CANCEL and REMOVE.
+- Writes that failed while a promotion ended. Commands got `ERR down`, STALE stayed right, and the labels caught up once writes worked again.
+- Data from the builds at a19cf10, 89bde2a and af6b63a, saved partway through transfers, after a kill and after a clean stop. Those builds refuse today's data, and leave it whole. The first of them didn't keep a removed label's count, so an old WAKE of such a label is believed.
+- The quiet hours under 22 values of `TZ`. A radio on IPv6, and datagrams that are empty, short or too long. CR LF, a line that's too long after good ones, and SIGTERM, SIGINT and SIGHUP amid writes, which lost none that had got `OK`.
