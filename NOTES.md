@@ -1,7 +1,7 @@
 # Notes
 
 ## Open questions
-- What should UNTIL do when a later end would run into another launched promotion on one of its labels? The ticket lists no refusal for that, but rule 11 allows a label only one running offer, and the ticket doesn't say which would give way. For now it gets `ERR overlap id`, as LAUNCH does, and changes nothing.
+None.
 
 ## Rules that must always hold
 1. A label is never told to show a picture that it has only partly received.
