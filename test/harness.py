@@ -2,12 +2,16 @@
 import base64
 import contextlib
 import datetime
+import hmac
 import os
 import pathlib
 import random
+import resource
+import selectors
 import socket
 import subprocess
 import sys
+import time
 
 sys.path.insert(0, str(pathlib.Path(__file__).resolve().parent.parent / "demo"))
 from label import Label, PIECE, SLEEP
@@ -16,6 +20,9 @@ PORT = int(os.environ["PORT"])
 TOKEN = "0123456789abcdefghij"
 LONGEST_NAME = "9" * 64
 rng = random.Random(1)
+
+# Each label has a socket of its own.
+resource.setrlimit(resource.RLIMIT_NOFILE, (resource.getrlimit(resource.RLIMIT_NOFILE)[1],) * 2)
 
 
 @contextlib.contextmanager
@@ -101,3 +108,45 @@ def update(staff, wanted):
 
 def written(moment):
     return datetime.datetime.fromtimestamp(moment, datetime.timezone.utc).isoformat()
+
+
+def repriced(staff, count, width, height):
+    """Adds labels that each confirm a random picture, and returns the one that each is then set."""
+    labels = [add(staff, n, width, height, room=4) for n in range(count)]
+    for label in labels:
+        label.screen = rng.randbytes(len(label.screen))
+    update(staff, {label: label.screen for label in labels})
+    wanted = {label: rng.randbytes(len(label.screen)) for label in labels}
+    for label, pixels in wanted.items():
+        set_picture(staff, label, pixels)
+    return wanted
+
+
+class Radio:
+    """Lets many labels listen at once, each for a second after its WAKE."""
+
+    def __init__(self, labels):
+        self.selector, self.woke, self.late_count = selectors.DefaultSelector(), {}, 0
+        for label in labels:
+            self.selector.register(label.socket, selectors.EVENT_READ, label)
+
+    def wake(self, label):
+        label.send_wake()
+        self.woke[label] = time.monotonic()
+
+    def listen(self, seconds):
+        """Has the labels obey what comes in time, and returns each reply with its label."""
+        heard, end = [], time.monotonic() + seconds
+        while (left := end - time.monotonic()) > 0:
+            ready = self.selector.select(left)
+            now = time.monotonic()
+            for key, _ in ready:
+                label, packet = key.data, key.fileobj.recv(256)
+                reply, tag = packet[:-8], packet[-8:]
+                is_latest = hmac.compare_digest(tag, label.tag(reply + label.wake_tag))
+                if is_latest and now - self.woke[label] <= 1:
+                    label.obey(reply)
+                    heard.append((label, reply))
+                else:
+                    self.late_count += 1
+        return heard
