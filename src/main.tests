@@ -1130,6 +1130,45 @@ test "an end can't run into another launched promotion on one of its labels" {
   })
 }
 
+// ## A busy server
+
+// Adds labels of one byte each, with a price that they have yet to collect.
+fn crowd(count: Int) -> List<Device> {
+  file = codec.base64("P4 8 1\nx")
+  ids = List.filled_by(count, id => u32(id))
+  run_all(ids.flat_map(id => ["ADD {id} 8 1 {key}", "SET {id} 10 {file}"]))
+  ids.map(id => Device { id, width: 8, height: 1 })
+}
+
+// Wakes a label, which listens for a second. Nothing may come in the `pause` after that.
+fn wake_briefly(edit device: Device, pause: Duration) {
+  connection = "label-{device.id}"
+  udp_connect_to(connection, 8091)
+  reply = write_bytes(connection, device.wake(), 1s).bytes()
+  if not reply.is_empty() { expect device.obey(reply) != "ignored" }
+  expect write_bytes(connection, [], pause).bytes().is_empty()
+}
+
+fn wake_together(edit devices: [Device]) {
+  tasks.each(edit devices, (_, edit device) => wake_briefly(edit device, pause: 4s))
+}
+
+test "whatever holds the server up, a reply comes while its label listens, or not at all" {
+  with_server(() => {
+    var devices = crowd(each(1, 150))
+    delay = each(0ms, 300ms, 600ms, 950ms, 1100ms, 3s)
+    match each("disk", "machine") {
+      "disk" => set_disk_fault(:slow(delay))
+      else => scenarios.main_host().pause(delay)
+    }
+
+    wake_together(edit devices)
+    set_disk_fault(:ok)
+    for _ in 0..2 { wake_together(edit devices) }
+    expect devices.all(device => device.screen == "x".bytes)
+  })
+}
+
 // ## Secrets
 
 // Returns all that the staff are told, and the log, in a shop whose label has this key. Times are
