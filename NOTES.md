@@ -16,6 +16,7 @@ None.
 10. A launch, or a move of a promotion's end, takes effect on all of its labels or on none, even in a crash.
 11. A label is never told to show an offer that isn't running, and never has two running.
 12. A promotion never changes or loses a regular price, and nor does moving its end.
+13. However many labels wake at once, prices keep arriving. A reply is only sent while its label listens.
 
 ## Other rules
 - It's a safe time to show a picture once the label has every piece, the price has started, and the battery can finish a refresh. A new price never waits for the store to close. Only a refresh that just clears ghosting does.
@@ -41,6 +42,7 @@ None.
 - A removed label keeps its picture, and gets no replies. If it's added again with the same key, its count of wakings carries on, however long it was away. With a new key, it starts again. Those counts are kept for good, and don't count toward the 50,000 labels.
 - A token is one word if it has no ASCII white space. Other spaces, such as a no-break one, are part of the word, as they are in AUTH.
 - A token under 16 bytes gets a warning in the log. It may get `ERR busy` for a while, after wrong tries from the same address.
+- When more labels wake than the server can answer, those that have gone longest without an answer come first. A WAKE that may have waited for 0.45 s is dropped, as if it had been lost. A reply that isn't ready by 0.9 s is dropped too, though its waking has been recorded.
 - While the server can't save, labels get no replies and keep their pictures.
 - There's room for 50,000 labels, with 16 upcoming prices each. A price's or a promotion's name may take 64 bytes.
 - ADD, SET, PROMO and OFFER get `full` once the data, with 4 KiB more for each label, takes 70% of the memory limit. The rest is for showing the prices that were accepted, and for one listing, drop or ending at a time.

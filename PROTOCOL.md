@@ -9,7 +9,7 @@ A **patch** is a run of rectangles. Each has a left, a top, a width and a height
 A **transfer** is a whole picture or a patch, and its **id** is the first 8 bytes of its SHA-256. It's cut into **pieces** of 96 bytes, numbered from 0, of which the last may be shorter.
 
 ## A waking
-A label sends one WAKE datagram, and listens briefly. The server replies with a few PIECEs, or with one of the other packets. It never sends unasked, and never sends again by itself, since the next WAKE says what was lost.
+A label sends one WAKE datagram, and listens for up to 1 second. The server replies with a few PIECEs, or with one of the other packets. It never sends unasked, and never sends again by itself, since the next WAKE says what was lost. A busy server replies within that second or not at all, and a label that hears nothing just wakes again.
 
 | WAKE's fields | Bytes | |
 |-|-|-|

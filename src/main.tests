@@ -1169,6 +1169,32 @@ test "whatever holds the server up, a reply comes while its label listens, or no
   })
 }
 
+test "labels that keep waking together take turns, so that each gets its price" {
+  with_server(() => {
+    var devices = crowd(256)  // A simulated socket holds no more.
+    set_disk_fault(:slow(300ms))
+
+    // About half are answered each time, and each needs a piece and then a SHOW.
+    for _ in 0..6 { wake_together(edit devices) }
+    expect devices.all(device => device.screen == "x".bytes)
+  })
+}
+
+test "prices keep arriving on a slow disk, though WAKEs never stop coming" {
+  with_server(() => {
+    var devices = crowd(20)
+    set_disk_fault(:slow(100ms + 20ms * each(0..35)))
+    tasks.each(edit devices, (at, edit device) => {
+      wait(100ms * at)
+      for _ in 0..60 {
+        if device.screen.is_empty() { wake_briefly(edit device, pause: 1s) }
+      }
+    })
+
+    expect devices.all(device => device.screen == "x".bytes)
+  })
+}
+
 // ## Secrets
 
 // Returns all that the staff are told, and the log, in a shop whose label has this key. Times are
@@ -1303,6 +1329,7 @@ test "whatever fails, a label shows a whole price, and one that was accepted rea
       answer
     })
 
+    wait(1s)  // The server may still be held up by a slow write.
     must_be_kept = reply == "OK" or device.screen == pixels(11)
     for _ in 0..3 { _ = wake(edit device) }
     price = if must_be_kept or device.screen != pixels(10) { 11 } else { 10 }

@@ -4,41 +4,42 @@ import tasks
 import server/rules
 import server/saved_state
 import ./ghosting { QuietHours }
+import ./inbox { Datagram, Inbox }
 import ./orders { Order }
 import ./packets { Wake }
 import ./state { State, database }
 
-data Datagram { sender: net.Peer, wake: Wake }
-
 // Runs until it's canceled, or the socket fails.
 pub fn serve(socket: net.Socket, quiet_hours: QuietHours) {
-  tasks.workers<Datagram>(
-    limits: tasks.request_limits,
-    () => next_datagram(socket),
-    datagram => {
-      // A reply that can't be sent is like one that's lost, which the next waking makes up for.
-      for reply in replies_to(datagram.wake, quiet_hours) {
-        _ = Udp.reply(socket, datagram.sender, reply)
+  var inbox = Inbox()
+  while not tasks.is_canceled() and inbox.fill(socket) {
+    batch = inbox.next_batch(Clock.monotonic())
+    tasks.each_index(batch.size, at => {
+      tasks.isolated(tasks.request_limits, () => answer(socket, batch[at], quiet_hours)) catch e {
+        Log.line("can't answer label {batch[at].wake.label}: {e}")
       }
-    },
-  )
+    })
+  }
 }
 
-fn next_datagram(socket: net.Socket) -> tasks.Next<Datagram> {
-  var bytes = List<u8>()
-  match Udp.receive(socket, edit bytes, packets.wake_size) {
-    :ok(_, sender) => :ok(Datagram { sender, wake: packets.parse_wake(bytes) else return :not_yet })
-    :refused | :timed_out => :not_yet
-    :closed | :canceled | :malformed => :done
+// A reply that can't be sent in time is like one that's lost, which the next waking makes up for.
+fn answer(socket: net.Socket, datagram: Datagram, quiet_hours: QuietHours) {
+  claim before Udp.reply(_, _, _) { last Datagram.time_to_send(_, _) returned some(_) }
+
+  for reply in replies_to(datagram, quiet_hours) {
+    time_left = datagram.time_to_send(Clock.monotonic()) else return
+    _ = tasks.limit_waits(time_left, () => Udp.reply(socket, datagram.sender, reply))
   }
 }
 
 // An order is saved before it's sent, so a crash can't make the server forget what a label may
 // show.
-fn replies_to(wake: Wake, quiet_hours: QuietHours) -> List<List<u8>> {
+fn replies_to(datagram: Datagram, quiet_hours: QuietHours) -> List<List<u8>> {
   // Only a report that passed with the label's present key reaches the saved data.
   claim before State.answer(state, id, heard, _, _) {
-    id == wake.label and state.key_of(id) is some(present) and wake.report(present) == heard
+    id == datagram.wake.label
+      and state.key_of(id) is some(present)
+      and datagram.wake.report(present) == heard
   }
 
   // The replies are of the order that was saved.
@@ -46,12 +47,13 @@ fn replies_to(wake: Wake, quiet_hours: QuietHours) -> List<List<u8>> {
     any saved_state.Database<State>.change<Order?>(_, _) returned saved { saved == sent }
   }
 
+  wake = datagram.wake
   key = database.state().key_of(wake.label) else return []
   report = wake.report(key) else return []
 
   order = database.change(rules.no_caller(), (state, tx) => {
-    // Staff may have replaced the label since its key was read.
-    if state.key_of(wake.label) == key {
+    // Other changes may have held this one up, and replaced the label since its key was read.
+    if datagram.is_worth_beginning(Clock.monotonic()) and state.key_of(wake.label) == key {
       state.answer(wake.label, report, tx.now, quiet_hours)
     } else {
       none
