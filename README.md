@@ -68,7 +68,7 @@ An `unpriced` label has no price that has started, so it may still show an old o
 
 ## Limits
 - There's room for 200 promotions.
-- A label listens for a second, so a waking that's held up for about half of that goes unanswered, and the label tries again. When many labels collect large changes, they take turns: new photos on 5,000 labels of 800x480 take about ten minutes.
+- A label listens for a second, so a waking that's held up for about half of that goes unanswered, and the label tries again. When many labels collect large changes, they take turns: new photos on 5,000 labels of 800x480 take about five minutes.
 - Wakings are held up while a promotion is dropped or ends, which takes under a second for 50,000 labels. LAUNCH and UNTIL hold them up too, for about 0.2 s if each of those labels is in four promotions, and up to 3 s if each is in 200. READY takes about 2 s for that many, and longer with larger pictures.
 - Data from before promotions still opens, but an earlier version can't open this one's.
 - A PBM file with a comment after its height is refused.

@@ -1,5 +1,5 @@
 #!/usr/bin/env python3
-"""Gives 5,000 labels of 800x480 new photos, while each wakes by its own clock. It takes about ten
+"""Gives 5,000 labels of 800x480 new photos, while each wakes by its own clock. It takes about five
 minutes on 4 cores. Run it in an empty folder, with PROGRAM and PORT set as for the scripts in test/.
 """
 import collections

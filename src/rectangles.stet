@@ -60,7 +60,7 @@ fn Change.cover(self, region: Rectangle) -> List<Rectangle> {
 
   box = @trim(region)
   if box.area() == 0 { return [] }
-  if box.area() <= header_size { return [box] }  // It can't save enough to pay for a second header.
+  if not @spares_more_than_a_header(box) { return [box] }  // A second one wouldn't pay.
 
   (first, second) = @split(box)
 
@@ -137,6 +137,23 @@ fn Rectangle.cut_above(self, row: Edge) -> (Rectangle, Rectangle) {
 
 fn Rectangle.cut_left_of(self, column: Edge) -> (Rectangle, Rectangle) {
   (Rectangle { ..self, right: column }, Rectangle { ..self, left: column })
+}
+
+fn Change.spares_more_than_a_header(self, box: Rectangle) -> Bool {
+  require box.fits(@to.panel)
+  claim if result { box.area() > header_size }
+
+  if box.area() <= header_size { return false }
+  var spared = 0
+  for row in box.top..box.bottom {
+    for column in box.left..box.right {
+      if @from.byte_at(column, row) == @to.byte_at(column, row) { spared += 1 }
+    }
+
+    if spared > header_size { return true }
+  }
+
+  false
 }
 
 fn Change.spares_row(self, box: Rectangle, row: Int) -> Bool {

@@ -1,3 +1,4 @@
+import random
 import ./drawing { Block, usual_panel, with_blocks }
 
 // Returns each rectangle's left, top, right and bottom.
@@ -35,4 +36,28 @@ test "a new border is sent without what's inside it" {
   ])
   size = found.sum(((left, top, right, bottom)) => header_size + (right - left) * (bottom - top))
   expect size < usual_panel.byte_count() / 5
+}
+
+// `cover` without its shortcut.
+fn Change.cover_slowly(self, region: Rectangle) -> List<Rectangle> {
+  box = @trim(region)
+  if box.area() == 0 { return [] }
+  if box.area() == 1 { return [box] }
+  (first, second) = @split(box)
+  parts = @cover_slowly(first) + @cover_slowly(second)
+  if parts.sum(found => found.bytes_to_send()) < box.bytes_to_send() { parts } else { [box] }
+}
+
+test "the search only stops where going on would find nothing cheaper" (seed: u64) {
+  var rng = random.new(seed)
+  (from, to) = drawing.random_pair(seed)
+  percent_changed = each(0, 20, 90)
+  noisy = Picture {
+    ..to,
+    bytes: to.bytes.map(byte => if rng.below(100) < percent_changed { ~byte } else { byte }),
+  }
+
+  change = Change { from, to: noisy }
+  whole = Rectangle { left: 0, top: 0, right: to.panel.columns(), bottom: to.panel.height }
+  expect change.rectangles() == change.cover_slowly(whole)
 }
