@@ -25,6 +25,10 @@ rng = random.Random(1)
 resource.setrlimit(resource.RLIMIT_NOFILE, (resource.getrlimit(resource.RLIMIT_NOFILE)[1],) * 2)
 
 
+class Refused(Exception):
+    """The server didn't start. It holds the exit code."""
+
+
 @contextlib.contextmanager
 def server(folder="data", **settings):
     """Starts the server, and yields it and a signed-in connection."""
@@ -33,7 +37,8 @@ def server(folder="data", **settings):
         [os.environ["PROGRAM"], "--radio", address, "--staff", address, "--data", folder],
         env={**os.environ, "TOKENS": f"ann:{TOKEN}", **settings}, stdout=subprocess.PIPE)
     try:
-        assert process.stdout.readline().startswith(b"listening")
+        if not process.stdout.readline().startswith(b"listening"):
+            raise Refused(process.wait(30))
         staff = socket.create_connection(("127.0.0.1", PORT), timeout=30).makefile("rw")
         assert command(staff, f"AUTH {TOKEN}") == "OK"
         yield process, staff
