@@ -2,6 +2,7 @@
 import codec
 import json
 import random
+import runtime
 import tasks
 import time
 import server/scenarios {
@@ -1192,6 +1193,33 @@ test "prices keep arriving on a slow disk, though WAKEs never stop coming" {
     })
 
     expect devices.all(device => device.screen == "x".bytes)
+  })
+}
+
+// ## Short memory
+
+test "with memory short, a command works or gets `full`, and an accepted price is still shown" {
+  with_server(() => {
+    var device = showing(10)
+    set_price(1, 60)
+    t = server_time()
+    run_all(["SET 1 20 {upload(20)} {t + 1h}"] + draft("x", t + 1h, t + 2h, [1], 14))
+    runtime.simulate_memory_shortage(true)
+
+    (line, reply) = each(
+      ("ADD 2 296 128 {key}", "ERR full"),
+      ("SET 1 11 {upload(11)}", "ERR full"),
+      ("PROMO y {t} {t + 1h}", "ERR full"),
+      (offer("x", 1, 12), "ERR full"),
+      ("LAUNCH x", "ERR full"),
+      ("CANCEL 1", "OK"),
+      ("UNTIL x {t + 3h}", "OK"),
+      ("DROP x", "OK"),
+    )
+
+    expect command(line) == reply
+    confirm(edit device, 60)
+    expect listed("STALE").is_empty() and command("REMOVE 1") == "OK"
   })
 }
 

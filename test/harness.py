@@ -39,12 +39,16 @@ def server(folder="data", **settings):
     try:
         if not process.stdout.readline().startswith(b"listening"):
             raise Refused(process.wait(30))
-        staff = socket.create_connection(("127.0.0.1", PORT), timeout=30).makefile("rw")
-        assert command(staff, f"AUTH {TOKEN}") == "OK"
-        yield process, staff
+        yield process, sign_in()
     finally:
         process.kill()
         process.wait()
+
+
+def sign_in():
+    staff = socket.create_connection(("127.0.0.1", PORT), timeout=30).makefile("rw")
+    assert command(staff, f"AUTH {TOKEN}") == "OK"
+    return staff
 
 
 def command(staff, line):
