@@ -1,7 +1,7 @@
 # Notes
 
 ## Open questions
-None.
+- Should the server refuse to start when its saved data already takes 75% of the memory limit, as it may after the limit has been lowered? Prices can't then be shown, which rule 14 forbids. But the ticket only lets it refuse a limit under 64 MB, and an earlier one accepted this as a limit. For now it starts, and warns in its log, so that staff can still cancel, drop and remove.
 
 ## Rules that must always hold
 1. A label is never told to show a picture that it has only partly received.
@@ -17,6 +17,7 @@ None.
 11. A label is never told to show an offer that isn't running, and never has two running.
 12. A promotion never changes or loses a regular price, and nor does moving its end.
 13. However many labels wake at once, prices keep arriving. A reply is only sent while its label listens.
+14. Under any memory limit that the server starts with, short memory gives `full`, and every price that it accepts gets shown.
 
 ## Other rules
 - It's a safe time to show a picture once the label has every piece, the price has started, and the battery can finish a refresh. A new price never waits for the store to close. Only a refresh that just clears ghosting does.
@@ -45,4 +46,4 @@ None.
 - When more labels wake than the server can answer, those that have gone longest without an answer come first. A WAKE that may have waited for 0.45 s is dropped, as if it had been lost. A reply that isn't ready by 0.9 s is dropped too, though its waking has been recorded.
 - While the server can't save, labels get no replies and keep their pictures.
 - There's room for 50,000 labels, with 16 upcoming prices each. A price's or a promotion's name may take 64 bytes.
-- ADD, SET, PROMO and OFFER get `full` once the data, with 4 KiB more for each label, takes 70% of the memory limit. The rest is for showing the prices that were accepted, and for one listing, drop or ending at a time.
+- ADD, SET, PROMO and OFFER get `full` once the data, with 8 MiB more and 4 KiB for each label, takes 70% of the memory limit. The rest is for showing the prices that were accepted, and for one listing, drop or ending at a time. Any other command gets `full` if there's no memory to save it.

@@ -7,13 +7,13 @@ A UDP server for battery-powered electronic paper labels. When a label wakes, th
     stet build
     TOKENS=ann:0123456789abcdefghij tmp/main --radio 127.0.0.1:7000 --staff 127.0.0.1:7001 --data data
 
-`TOKENS` has a `name:token` pair for each member of staff, with commas between them. The server won't start unless each token is one word, of up to 500 bytes. `--quiet-from 2 --quiet-until 5` are the local hours in which labels may flash to clear ghosting, in the time zone that `TZ` names or else the machine's. The staff's port isn't encrypted, so keep it on this machine or behind a tunnel. The pictures are kept in memory, and `STET_MEMORY=2G` sets its limit, which is otherwise the container's or the machine's.
+`TOKENS` has a `name:token` pair for each member of staff, with commas between them. The server won't start unless each token is one word, of up to 500 bytes. `--quiet-from 2 --quiet-until 5` are the local hours in which labels may flash to clear ghosting, in the time zone that `TZ` names or else the machine's. The staff's port isn't encrypted, so keep it on this machine or behind a tunnel. The pictures are kept in memory, and `STET_MEMORY=2G` sets its limit, which is otherwise the container's or the machine's. The server won't start with a limit under 64 MB.
 
 | Exit code | Why |
 |-|-|
 | 0 | It was shut down by SIGTERM or SIGINT. |
 | 1 | A failure that has no code of its own, such as a port that's in use. |
-| 2 | A setting is bad, such as a flag, a token or an unknown time zone, or this build can't keep the saved data. |
+| 2 | A setting is bad, such as a flag, a token, an unknown time zone or too small a memory limit, or this build can't keep the saved data. |
 | 3 | Another process is using the data. |
 | 4 | The data is damaged. |
 | 101, 102 | It panicked, or ran out of memory. |
@@ -72,8 +72,8 @@ An `unpriced` label has no price that has started, so it may still show an old o
 - Wakings are held up while a promotion is dropped or ends, which takes under a second for 50,000 labels. LAUNCH and UNTIL hold them up too, for about 0.2 s if each of those labels is in four promotions, and up to 3 s if each is in 200. READY takes about 2 s for that many, and longer with larger pictures.
 - Data from before promotions still opens, but an earlier version can't open this one's.
 - A PBM file with a comment after its height is refused.
-- With memory at its fullest, several listings at once may be cut off.
-- Data that already fills the memory limit can block wakings until the limit is raised. It can also keep an ended promotion's memory from being freed by itself, and a very large promotion from being dropped all at once.
+- With memory at its fullest, several listings at once may be cut off. So may scores of people who send the largest pictures at once.
+- Data that already fills the memory limit, as it may after that's lowered, can block wakings until the limit is raised. It can also keep an ended promotion's memory from being freed by itself, and a very large promotion from being dropped all at once.
 - A count of wakings that an earlier version's FORGET dropped is gone. Give such a label a new key, or a recording of one of its old WAKEs could be believed.
 
 ## What's proved
@@ -94,7 +94,7 @@ These rules are about what the server decides. **That it always replies isn't pr
 - **A label is off STALE only if its last accepted report was of its current price's picture,** and it hasn't since been told to show another. One that reports that picture, and the right size, comes off the list. Falling silent doesn't put it back, so look for `silent` in LIST too.
 - **Setting a price keeps the other upcoming ones,** in order, apart from one with the same start. Canceling drops just those that haven't started. The latest to have started is the regular price.
 - **ADD, REMOVE, SET and CANCEL succeed exactly when they're valid.** Neither they nor a waking change any other label or its offers.
-- **ADD, SET, PROMO and OFFER first check that there's memory to spare.** That this leaves enough for wakings and a listing is only tested, with limits of 64 and 80 MB. With a smaller limit it may not: [REVIEWS.md](REVIEWS.md) has a case at 32 MB in which labels stop being updated.
+- **ADD, SET, PROMO and OFFER first check that there's memory to spare.** That this leaves enough for wakings and a listing is only tested, with limits of 64 to 80 MB.
 - **The server keeps every picture that a label or an offer needs, and no others.** Each is the size of its label.
 
 **For promotions:**

@@ -8,16 +8,13 @@ import server/saved_state
 import ./calendar
 import ./label { LabelId, RadioKey }
 import ./listing
+import ./memory
 import ./pbm
 import ./picture { Panel, Picture, Side }
 import ./promotion { PromotionName }
 import ./rejection { Rejection }
 import ./schedule { PriceName }
 import ./state { State, database }
-
-// This is kept free for what wakings add to a label's row, and for its part of a listing or of
-// removing a promotion.
-const spare_bytes_per_label = 4096
 
 // Returns the reply.
 pub fn run(line: [u8]) -> Text {
@@ -135,7 +132,7 @@ fn drop(name: PromotionName, only: LabelId?) -> Text {
 // Staff are refused before the store is full, since a full one would refuse wakings too.
 fn check_memory() {
   calendar.catch_up()  // A promotion that has just ended may still hold some.
-  spare_bytes = database.state().labels.size() * spare_bytes_per_label
+  spare_bytes = memory.bytes_to_spare(database.state().labels.size())
   if not config.has_memory_for_growth(spare_bytes) { fail Rejection.full }
 }
 

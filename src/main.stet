@@ -12,6 +12,7 @@ import server/saved_state
 import ./calendar
 import ./commands
 import ./ghosting { Hour, QuietHours }
+import ./memory
 import ./radio
 import ./staff
 import ./state { database }
@@ -34,6 +35,7 @@ fn main() {
   system.private_file_modes()  // The data holds the labels' keys.
   options = cli.read<Options>("shelf-labels")
   tokens = read_tokens()
+  memory.check_limit()
   quiet_hours = QuietHours {
     from: options.quiet_from,
     until: options.quiet_until,

@@ -1198,7 +1198,7 @@ test "prices keep arriving on a slow disk, though WAKEs never stop coming" {
 
 // ## Short memory
 
-test "with memory short, a command works or gets `full`, and an accepted price is still shown" {
+test "with data that fills the memory, a command works or gets `full`, and no price is lost" {
   with_server(() => {
     var device = showing(10)
     set_price(1, 60)
@@ -1211,15 +1211,19 @@ test "with memory short, a command works or gets `full`, and an accepted price i
       ("SET 1 11 {upload(11)}", "ERR full"),
       ("PROMO y {t} {t + 1h}", "ERR full"),
       (offer("x", 1, 12), "ERR full"),
-      ("LAUNCH x", "ERR full"),
+      ("LAUNCH x", "OK"),
       ("CANCEL 1", "OK"),
       ("UNTIL x {t + 3h}", "OK"),
       ("DROP x", "OK"),
     )
 
     expect command(line) == reply
+    runtime.simulate_memory_shortage(false)
     confirm(edit device, 60)
-    expect listed("STALE").is_empty() and command("REMOVE 1") == "OK"
+    expect listed("STALE").is_empty()
+
+    runtime.simulate_memory_shortage(true)
+    expect command("REMOVE 1") == "OK"
   })
 }
 

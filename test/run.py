@@ -31,6 +31,7 @@ def check_refused(name, value):
         [os.environ["PROGRAM"], *(word for flag in flags.items() for word in flag)],
         env=variables, capture_output=True, text=True, timeout=30)
     assert ended.returncode == 2 and name in ended.stderr, (name, value, ended.returncode)
+    assert "at least 64 MB" in ended.stderr or not value.endswith("M")
     assert TOKEN not in ended.stdout + ended.stderr and not os.path.exists("unused")
 
 
@@ -39,7 +40,7 @@ for name, values in {
     "--staff": ["nowhere", "127.0.0.1:65536"],
     "--quiet-from": ["24", "two"],
     "--quiet-until": ["24", "-1"],
-    "STET_MEMORY": ["lots"],
+    "STET_MEMORY": ["lots", "32M", "63M"],
     "TOKENS": ["", TOKEN, f"ann:{TOKEN} x", f"ann:{TOKEN * 26}", f'{{"{TOKEN}\\u0020x": "ann"}}'],
     "TZ": ["Europe/Lundon", "Europe", "/nowhere", "JST-"],
 }.items():
