@@ -1131,6 +1131,42 @@ test "an end can't run into another launched promotion on one of its labels" {
   })
 }
 
+// ## A fast clock
+
+test "after a fast clock, STALE lists the labels whose prices it changed" {
+  with_server(() => {
+    var devices = [u32(1), 2, 3].map(id => showing(19, id))
+    run_all(["ADD 4 296 128 {key}", "ADD 5 296 128 {key}", "SET 5 19 {upload(19)}"])
+    t = server_time()
+    expect command("SET 1 21 {upload(21)} {t + 20h}") == "OK"
+    launch("x", t + 1h, t + 2h, [2], 14)
+
+    skip_to(t + 24h)
+    _ = wake(edit devices[0])
+    wait(3s)
+    skip_to(t + 5s)
+    confirm(edit devices[0], 21)
+
+    (one, two) = ("1 early ok shows=21 wants=21", "2 early ok shows=19 wants=19")
+    for _ in 0..2 {
+      expect listed("STALE") == ["5 stale silent wants=19", one, two, "4 unpriced silent"]
+      expect listed("LIST")[..3] == [one, two, "3 current ok shows=19 wants=19"]
+      expect listed("STATUS 1") == [one] and (price_since(1), price_since(2)) == (t + 20h, t + 2h)
+      start([])
+    }
+
+    set_price(1, 19)
+    expect listed("STATUS 1") == ["1 stale ok shows=21 wants=19"]
+    confirm(edit devices[0], 19)
+    expect listed("STATUS 1") == ["1 current ok shows=19 wants=19"]
+
+    skip_to(t + 2h - 61s)
+    expect listed("STATUS 2") == ["2 early silent shows=19 wants=19"]
+    skip_to(t + 2h - 60s)
+    expect listed("STATUS 2") == ["2 current silent shows=19 wants=19"]
+  })
+}
+
 // ## A busy server
 
 // Adds labels of one byte each, with a price that they have yet to collect.
