@@ -70,6 +70,14 @@ pub fn stale_labels(state: State, now: Moment) -> List<Entry> {
     }
   }
 
+  // **A fast clock.** No label is left off if its price is from over a minute in the future.
+  claim every id: LabelId {
+    if state.labels.row(id) is some(saved) and not result.any(listed => listed.id == id) {
+      state.offers_for(id).price_at(saved.schedule, now) is some(price)
+        and price.starts - now <= 60s
+    }
+  }
+
   var stale = all_labels(state, now)
   stale.retain(it => it.standing() is not :current)
   stale.sort_by(it => {
