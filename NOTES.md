@@ -18,6 +18,7 @@
 12. A promotion never changes or loses a regular price, and nor does moving its end.
 13. However many labels wake at once, prices keep arriving. A reply is only sent while its label listens.
 14. Under any memory limit that the server starts with, short memory gives `full`, and every price that it accepts gets shown.
+15. A label whose `since` is over a minute ahead is on STALE.
 
 ## Other rules
 - It's a safe time to show a picture once the label has every piece, the price has started, and the battery can finish a refresh. A new price never waits for the store to close. Only a refresh that just clears ghosting does.

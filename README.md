@@ -43,7 +43,7 @@ Each is one line, over TCP. The reply is `OK`, or `ERR` and a word. A listing is
 | `REMOVE id` | Removes a label, its prices and its offers, so that it's in no listing. Its count of wakings is kept, in case it's added again. |
 | `SET id price picture [start]` | Sets a regular price, now or from an RFC 3339 time. `price` is a word for listings, and `picture` is a binary PBM file in base64. |
 | `CANCEL id` | Drops the label's regular prices that haven't started. |
-| `STALE` | Lists the labels that may show a wrong price. The `stale` ones come first, from the earliest `since`, and then the `unpriced` ones, from the lowest id. |
+| `STALE` | Lists the labels that may show a wrong price. The `stale` ones come first, from the earliest `since`. Then come the `early` ones and the `unpriced` ones, each from the lowest id. |
 | `LIST` | Lists every label. |
 | `STATUS id` | Lists one label, then its upcoming regular prices as `next=` lines, and then its launched promotions as `promo=` lines, by start. |
 | `PROMO name start end` | Makes an empty draft of a promotion. Names and times are as in SET, but the start may have passed. |
@@ -56,11 +56,16 @@ Each is one line, over TCP. The reply is `OK`, or `ERR` and a word. A listing is
 
     17 stale low_battery shows=1.99 wants=1.49 since=2027-01-07T08:00:00.000Z heard=2027-01-07T09:14:02.113Z
 
-A label is `current`, `stale` or `unpriced`, and then `ok`, `silent` (not heard for ten minutes), `wrong_size` (not the size it was added with) or `low_battery`. `shows` is left out if its picture isn't known, and `told` is a price that it was told to show but hasn't confirmed. `since` is when its price last became current.
+A label is `current`, `stale`, `early` or `unpriced`, and then `ok`, `silent` (not heard for ten minutes), `wrong_size` (not the size it was added with) or `low_battery`. `shows` is left out if its picture isn't known, and `told` is a price that it was told to show but hasn't confirmed. `since` is when its price last became current.
 
 An `unpriced` label has no price that has started, so it may still show an old one. Spare labels are on STALE for that reason. To take one off, set a blank picture as its price, under a name such as `spare`.
 
 **A launched offer** is its label's current price from the promotion's start up to its end. The regular prices carry on underneath, and when the offer ends or is dropped, the label goes back to the one that's in force then. At its end a promotion is gone, even a draft. In READY, a label is `showing` once it has reported the offer's picture and until it's told to show another, `loaded` once it has reported every piece of it and until it's sent pieces of another, and otherwise `waiting`.
+
+**A fast clock starts prices and ends promotions for good.** The server can't know which time was true, so putting the clock right doesn't undo that. A label that would be `current` is `early` while its `since` is more than 60 seconds after the clock. To put things right:
+1. Correct the clock, and run STALE at once, since a label is no longer `early` when the clock catches up. A `stale` one whose `since` is in the future needs the same care.
+2. On each such label, SET the price that it should have now. Then SET again the upcoming prices that STATUS no longer lists.
+3. Look at PROMOS. DROP any promotion that's running too soon. Make and launch it again, along with any that's gone. A draft that's gone leaves no sign on STALE.
 
 **If a label has lost its count of wakings,** the server ignores it. Remove it, give it a new key, and add it with that key. Never give a label back an earlier key once it has lost its count: the server keeps the count for each key, so it would ignore the label, and could take a WAKE that went astray under that key for news.
 
@@ -91,7 +96,8 @@ These rules are about what the server decides. **That it always replies isn't pr
 - **A WAKE counts only if it's newer than the last one answered under its key, whatever staff do.** So none is answered twice.
 
 **For staff:**
-- **A label is off STALE only if its last accepted report was of its current price's picture,** and it hasn't since been told to show another. One that reports that picture, and the right size, comes off the list. Falling silent doesn't put it back, so look for `silent` in LIST too.
+- **A label is off STALE only if its last accepted report was of its current price's picture,** and it hasn't since been told to show another. One that reports that picture, and the right size, comes off the list, unless it's `early`. Falling silent doesn't put it back, so look for `silent` in LIST too.
+- **A label whose `since` is over a minute ahead is on STALE.**
 - **Setting a price keeps the other upcoming ones,** in order, apart from one with the same start. Canceling drops just those that haven't started. The latest to have started is the regular price.
 - **ADD, REMOVE, SET and CANCEL succeed exactly when they're valid.** Neither they nor a waking change any other label or its offers.
 - **ADD, SET, PROMO and OFFER first check that there's memory to spare.** That this leaves enough for wakings and a listing is only tested, with limits of 64 to 80 MB.

@@ -8,8 +8,9 @@ import ./state { State, price_is_due }
 import ./timeline { Offers }
 
 const silent_after = 10m  // A label should have woken ten times by then.
+const early_beyond = 60s  // A clock is often put back by less.
 
-type Standing = current | stale | unpriced
+type Standing = current | stale | early | unpriced  // STALE has them in this order.
 type Health = ok | silent | wrong_size | low_battery
 type Stage = waiting | loaded | showing
 
@@ -48,15 +49,17 @@ pub fn all_labels(state: State, now: Moment) -> List<Entry> {
   entries
 }
 
-// The labels that may show a wrong price. The one whose price started longest ago comes first, and
-// the unpriced ones come last.
+// The labels that may show a wrong price. The stale ones come first, from the one whose price
+// started longest ago, and the others are by id.
 pub fn stale_labels(state: State, now: Moment) -> List<Entry> {
-  // The list has every label that's stale or unpriced at this moment, and no others.
+  // The list has every label that's stale, early or unpriced at this moment, and no others.
   claim every id: LabelId {
     result.any(listed => listed.id == id)
       == (state.labels.row(id) is some(saved)
-        and (saved.is_stale_for(state.offers_for(id).price_at(saved.schedule, now))
-          or state.offers_for(id).price_at(saved.schedule, now) is none))
+        and match state.offers_for(id).price_at(saved.schedule, now) {
+          some(price) => saved.is_stale_for(price) or price.starts > now + 60s
+          none => true
+        })
   }
 
   // **Old prices.** A label is only left off if its own latest report was of its current price's
@@ -79,18 +82,20 @@ pub fn stale_labels(state: State, now: Moment) -> List<Entry> {
   }
 
   var stale = all_labels(state, now)
-  stale.retain(it => it.standing() is not :current)
+  stale.retain(it => it.standing(now) is not :current)
   stale.sort_by(it => {
-    since = it.current?.starts
-    (since is none, since else now, it.id)
+    standing = it.standing(now)
+    since = if standing is :stale { it.current?.starts } else { none }
+    (Int(standing), since else now, it.id)
   })
 
   stale
 }
 
-fn Entry.standing(self) -> Standing {
-  if @current is none { return :unpriced }
-  if @label.is_stale(@current) { :stale } else { :current }
+fn Entry.standing(self, now: Moment) -> Standing {
+  price = @current else return :unpriced
+  if @label.is_stale(price) { return :stale }
+  if price.starts - now > early_beyond { :early } else { :current }
 }
 
 pub fn format(entries: [Entry], now: Moment) -> Text { reply(entries.map(it => it.line(now))) }
@@ -114,7 +119,7 @@ fn reply(lines: [Text]) -> Text { (["OK {lines.size}"] + lines).join("\n") }
 
 // A field is left out if it has no value.
 fn Entry.line(self, now: Moment) -> Text {
-  var line = "{@id} {@standing().name} {health(@label, now).name}"
+  var line = "{@id} {@standing(now).name} {health(@label, now).name}"
   if @label.confirmed is some(price) { line.add(" shows={price.name}") }
   if @label.told is some(price) { line.add(" told={price.name}") }
   if @current is some(price) { line.add(" wants={price.name} since={price.starts}") }
