@@ -1131,6 +1131,29 @@ test "an end can't run into another launched promotion on one of its labels" {
   })
 }
 
+// ## A price that an offer hides
+
+test "STATUS gives the regular price while a running offer hides it, and at no other time" {
+  with_server(() => {
+    (_, t) = running_week([1], 600s)
+    set_price(1, 99)
+    expect command("SET 1 21 {upload(21)} {t + 10s}") == "OK"
+    (on_offer, promo) = ("1 current ok shows=14 wants=14", "promo=week price=14")
+    expect untimed("STATUS 1") == [on_offer, "regular=99", "next=21", promo]
+    starts = time.parse(listed("STATUS 1")[1].trim_prefix("regular=99 starts=")) else panic("none")
+    expect t <= starts < t + 200ms and listed("LIST") == [on_offer]
+
+    skip_to(t + 10s)
+    expect untimed("STATUS 1") == [on_offer, "regular=21", promo]
+    expect listed("STATUS 1")[1] == "regular=21 starts={t + 10s}"
+
+    behind = "1 stale ok shows=14 wants=21"
+    expect command("DROP week") == "OK" and listed("STATUS 1") == [behind]
+    launch("later", t + 1h, t + 2h, [1], 12)
+    expect untimed("STATUS 1") == [behind, "promo=later price=12"]
+  })
+}
+
 // ## A fast clock
 
 test "after a fast clock, STALE lists the labels whose prices it changed" {
