@@ -46,14 +46,18 @@ fn Shelf.picture_for(self, price: Int) -> Picture {
   drawing.with_blocks(@panel(), [Block { x: 0, y: 0, width: @device.width, height: 20 * price }])
 }
 
+// Returns when the regular price that's in force started, and that price.
+fn Shelf.regular(self, now: Moment) -> (Moment, Int)? {
+  @requests.filter(it => it.0 <= now).sorted_by(it => it.0).last()
+}
+
 // Returns when the current price became so, and that price.
 fn Shelf.current(self, now: Moment) -> (Moment, Int)? {
   if @sales.first_where(it => it.starts <= now < it.ends) is some(sale) {
     return (sale.starts, sale.price)
   }
 
-  started = @requests.filter(it => it.0 <= now).sorted_by(it => it.0)
-  (starts, price) = try started.last()
+  (starts, price) = try @regular(now)
   ends = @sales.filter(it => it.starts <= it.ends <= now).map(it => it.ends)
   (try (ends + [starts]).max(), price)
 }
@@ -67,6 +71,25 @@ fn Shelf.next_different(self, screen: [u8], now: Moment) -> List<u8>? {
   }
 
   none
+}
+
+// STATUS has a line for each regular price that may yet be shown, unless it's the current price.
+fn Shelf.check_status(self, server: Server) {
+  now = server.now
+  var expected = List<Text>()
+  if @sales.any(it => it.starts <= now < it.ends) and @regular(now) is some((starts, price)) {
+    expected.push("regular={price} starts={starts}")
+  }
+
+  for hours in 1..=3 {
+    if @regular(now + 1h * hours) is some((starts, price)) and starts == now + 1h * hours {
+      expected.push("next={price} starts={starts}")
+    }
+  }
+
+  status = listing.status(server.state, @device.id, now)
+  found = status.lines()[2..].filter(line => not line.starts_with("promo="))
+  expect found.join("\n") == expected.join("\n")
 }
 
 // ## What staff do
@@ -281,6 +304,8 @@ test "a label only ever changes to the wanted price, is listed until then, and g
       current = entries.first_where(it => it.id == shelf.device.id)?.current
       expect current.map(it => (it.starts, "{it.name}"))
         == shelf.current(server.now).map(it => (it.0, "{it.1}"))
+
+      if shelf.is_added { shelf.check_status(server) }
 
       is_listed = stale.has(shelf.device.id)
       match shelf.wanted(server.now) {
