@@ -45,7 +45,7 @@ Each is one line, over TCP. The reply is `OK`, or `ERR` and a word. A listing is
 | `CANCEL id` | Drops the label's regular prices that haven't started. |
 | `STALE` | Lists the labels that may show a wrong price. The `stale` ones come first, from the earliest `since`. Then come the `early` ones and the `unpriced` ones, each from the lowest id. |
 | `LIST` | Lists every label. |
-| `STATUS id` | Lists one label, then its upcoming regular prices as `next=` lines, and then its launched promotions as `promo=` lines, by start. |
+| `STATUS id` | Lists one label. While a running offer hides its regular price, that comes next, as `regular=19.9 starts=…`. Then come its upcoming regular prices as `next=` lines, and its launched promotions as `promo=` lines, by start. |
 | `PROMO name start end` | Makes an empty draft of a promotion. Names and times are as in SET, but the start may have passed. |
 | `OFFER name id price picture` | Puts a label's offer in a draft, replacing any that it had there. |
 | `LAUNCH name` | Commits the whole draft. Until then, it affects no label. `ERR unpriced id` or `ERR overlap id` names the lowest label that stops it. |
@@ -65,7 +65,7 @@ An `unpriced` label has no price that has started, so it may still show an old o
 **A fast clock starts prices and ends promotions for good.** The server can't know which time was true, so putting the clock right doesn't undo that. A label that would be `current` is `early` while its `since` is more than 60 seconds after the clock. To put things right:
 1. Correct the clock, and run STALE at once, since a label is no longer `early` when the clock catches up. A `stale` one whose `since` is in the future needs the same care.
 2. On each such label, SET the price that it should have now. Then SET again the upcoming prices that STATUS no longer lists.
-3. Look at PROMOS. DROP any promotion that's running too soon. Make and launch it again, along with any that's gone. A draft that's gone leaves no sign on STALE.
+3. Look at PROMOS. DROP any promotion that's running too soon. Make and launch it again, along with any that's gone. A draft that's gone leaves no sign on STALE, and nor does a regular price that an offer hides, so look at `regular=` in STATUS too.
 
 **If a label has lost its count of wakings,** the server ignores it. Remove it, give it a new key, and add it with that key. Never give a label back an earlier key once it has lost its count: the server keeps the count for each key, so it would ignore the label, and could take a WAKE that went astray under that key for news.
 

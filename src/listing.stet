@@ -100,19 +100,26 @@ fn Entry.standing(self, now: Moment) -> Standing {
 
 pub fn format(entries: [Entry], now: Moment) -> Text { reply(entries.map(it => it.line(now))) }
 
-// Describes one label, then its upcoming regular prices, and then its launched promotions.
+// Describes one label, then its regular prices but for a current one, and then its launched
+// promotions.
 pub fn status(state: State, id: LabelId, now: Moment) -> Text {
   describe(id, state.label(id), state.offers_for(id), now)
 }
 
 fn describe(id: LabelId, take label: Label, offers: Offers, now: Moment) -> Text {
   found = entry(id, label, offers, now)
+  is_on_offer = offers.bookings.any(it => it.price_at(now) is not none)
+  hidden: List<Text> = match found.label.schedule.current {
+    some(price) if is_on_offer => ["regular={price.name} starts={price.starts}"]
+    else => []
+  }
+
   upcoming = found.label.schedule.upcoming.map(price => "next={price.name} starts={price.starts}")
   promos = offers.bookings
     .filter(it => not it.promotion.has_ended(now))
     .sorted_by(it => it.promotion.starts)
     .map(it => "promo={it.name} price={it.offer.price} {times(it.promotion)}")
-  reply([found.line(now)] + upcoming + promos)
+  reply([found.line(now)] + hidden + upcoming + promos)
 }
 
 fn reply(lines: [Text]) -> Text { (["OK {lines.size}"] + lines).join("\n") }

@@ -876,11 +876,11 @@ test "regular prices carry on under an offer, which ends even while the server i
     set_price(1, 21)
     expect command("SET 1 23 {upload(23)} {t + 15s}") == "OK" and listed("STALE").is_empty()
     (on_offer, promo) = ("1 current ok shows=14 wants=14", "promo=week price=14")
-    expect untimed("STATUS 1") == [on_offer, "next=23", promo]
+    expect untimed("STATUS 1") == [on_offer, "regular=21", "next=23", promo]
 
     confirm(edit device, 14)
     expect held_picture(device) == pixels(23)
-    expect command("CANCEL 1") == "OK" and untimed("STATUS 1") == [on_offer, promo]
+    expect command("CANCEL 1") == "OK" and untimed("STATUS 1") == [on_offer, "regular=21", promo]
 
     send_sigterm()
     wait(30s)
@@ -1022,7 +1022,8 @@ test "nothing happens at the old end of a promotion that's made longer" {
     expect command("UNTIL week {t + 100s}") == "OK"
     times = "starts={t - 60s} ends={t + 100s}"
     expect listed("PROMOS") == ["week running labels=2 {times}"] and price_since(1) == since
-    expect listed("STATUS 1") == ["1 current ok shows=14 wants=14", "promo=week price=14 {times}"]
+    expect untimed("STATUS 1")[..2] == ["1 current ok shows=14 wants=14", "regular=19"]
+    expect listed("STATUS 1")[2..] == ["promo=week price=14 {times}"]
 
     skip_to(t + 11s)
     expect listed("STALE").is_empty()
@@ -1054,7 +1055,7 @@ test "the regular price that's in force at the new end is sent ahead, and none i
     run_all(["SET 1 21 {upload(21)} {t + 15s}", "SET 1 23 {upload(23)} {t + 18s}"])
     confirm(edit device, 14)
     expect command("UNTIL week {t + new_end}") == "OK"
-    expect listed("STATUS 1")[1..3] == ["next=21 starts={t + 15s}", "next=23 starts={t + 18s}"]
+    expect listed("STATUS 1")[2..4] == ["next=21 starts={t + 15s}", "next=23 starts={t + 18s}"]
 
     expect wake(edit device) == ["piece", "piece"] and held_picture(device) == pixels(price)
     wait(settle(edit device))
@@ -1500,8 +1501,8 @@ test "whatever fails, an end moves for all of its labels or for none" {
 
     ends = if reply == "OK" or command("PROMOS").ends_with("{after}") { after } else { before }
     for id in 1..=3 {
-      expect listed("STATUS {id}")
-        == ["{id} stale silent wants=11", "promo=x price=11 starts={t} ends={ends}"]
+      expect untimed("STATUS {id}")[..2] == ["{id} stale silent wants=11", "regular=10"]
+      expect listed("STATUS {id}")[2..] == ["promo=x price=11 starts={t} ends={ends}"]
     }
 
     skip_to(ends)
