@@ -1132,6 +1132,52 @@ test "an end can't run into another launched promotion on one of its labels" {
   })
 }
 
+// ## Changing a key
+
+test "a label that's given a new key keeps its prices and offers, even if the server is killed" {
+  with_server(() => {
+    var (devices, t) = running_week([1], 600s)
+    edit device = devices[0]
+    run_all(["SET 1 21 {upload(21)} {t + 1h}"] + draft("x", t + 2h, t + 3h, [1], 12))
+    since = price_since(1)
+    expect command("KEY 1 {other_key}") == "OK"
+    scenarios.kill()
+    start([])
+
+    expect command("STALE") == "OK 1\n1 stale silent wants=14 since={since}"
+    expect untimed("STATUS 1")[1..] == ["regular=19", "next=21", "promo=week price=14"]
+    expect untimed("PROMOS") == ["week running labels=1", "x draft labels=1"]
+    expect listed("READY week") == ["1 14 waiting silent"] and wake(edit device).is_empty()
+
+    device.start_again(other_key)
+    device.screen = []
+    expect device.ghosts > 0 and download(edit device) == "show image"
+    expect device.screen == pixels(14) and device.ghosts == 0
+    _ = wake(edit device)
+    expect listed("STALE").is_empty()
+  })
+}
+
+test "KEY gets the first refusal that fits, and an earlier key's count carries on" {
+  with_server(() => {
+    var device = showing(19)
+    device.waking = 19
+    recording = device.wake()
+    expect transmit(1, recording).size == 1
+    for (arguments, reason) in [("1", "unknown"), ("9 abc", "bad"), ("9 {other_key}", "missing")] {
+      expect command("KEY {arguments}") == "ERR {reason}"
+    }
+
+    status = command("STATUS 1")
+    expect command("KEY 1 {key}") == "OK" and command("STATUS 1") == status
+    expect listed("LIST") == ["1 current ok shows=19 wants=19"]
+
+    run_all(["KEY 1 {other_key}", "KEY 1 {key}"])
+    expect transmit(1, recording).is_empty() and listed("STALE") == ["1 stale silent wants=19"]
+    expect wake(edit device) == ["sleep 60"] and device.waking == 21 and listed("STALE").is_empty()
+  })
+}
+
 // ## A price that an offer hides
 
 test "STATUS gives the regular price while a running offer hides it, and at no other time" {
