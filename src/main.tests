@@ -1178,6 +1178,51 @@ test "KEY gets the first refusal that fits, and an earlier key's count carries o
   })
 }
 
+// All that staff can see of label 1's prices and offers.
+fn prices_and_offers() -> List<Text> {
+  ["since={price_since(1)}"] + listed("STATUS 1")[1..] + listed("PROMOS")
+}
+
+test "whatever fails as a key is changed, no price or offer is lost, and no old WAKE is believed" {
+  with_server(() => {
+    var (devices, t) = running_week([1], 24h)
+    edit device = devices[0]
+    run_all(["SET 1 21 {upload(21)} {t + 12h}"] + draft("x", t + 48h, t + 72h, [1], 12))
+    confirm(edit device, 14)
+    recording = device.wake()
+    expect transmit(1, recording).size == 1
+
+    before = prices_and_offers()
+    reply = simulate(() => command("KEY 1 {other_key}"))
+    wait(1s)  // The server may still be held up by a slow write.
+    expect prices_and_offers() == before and transmit(1, recording).is_empty()
+    is_changed = reply == "OK" or not listed("STALE").is_empty()
+    expect wake(edit device).is_empty() == is_changed
+
+    expect command("KEY 1 {key}") == "OK"
+    expect prices_and_offers() == before and transmit(1, recording).is_empty()
+    for (starts, price) in [(1h, 14), (24h, 21)] {
+      skip_to(t + starts)
+      confirm(edit device, price)
+    }
+  })
+}
+
+test "a WAKE under the old key that races with KEY never leaves the label off the stale list" {
+  with_server(() => {
+    var device = showing(10)
+    expect send("staff", "AUTH {token}") == "OK"
+    (orders, reply) = simulate(
+      only: [],
+      () => tasks.all(() => wake(edit device), () => send("staff", "KEY 1 {other_key}")),
+    )
+    scenarios.close("staff")
+
+    expect reply == "OK" and (orders.is_empty() or orders == ["sleep 60"])
+    expect listed("STALE") == ["1 stale silent wants=10"] and wake(edit device).is_empty()
+  })
+}
+
 // ## A price that an offer hides
 
 test "STATUS gives the regular price while a running offer hides it, and at no other time" {
@@ -1314,6 +1359,8 @@ test "with data that fills the memory, a command works or gets `full`, and no pr
 
     (line, reply) = each(
       ("ADD 2 296 128 {key}", "ERR full"),
+      ("KEY 9 abc", "ERR bad"),
+      ("KEY 9 {other_key}", "ERR full"),
       ("SET 1 11 {upload(11)}", "ERR full"),
       ("PROMO y {t} {t + 1h}", "ERR full"),
       (offer("x", 1, 12), "ERR full"),
@@ -1360,6 +1407,8 @@ fn seen_with_key(secret: Str) -> List<Text> {
       "STALE",
       "LIST",
       "CANCEL 1",
+      "KEY 1 {"7".repeat(32)}",
+      "KEY 1 {secret}",
       "REMOVE 1",
       "STATUS 1",
       "ADD 1 296 128 {secret}",
