@@ -19,6 +19,7 @@
 13. However many labels wake at once, prices keep arriving. A reply is only sent while its label listens.
 14. Under any memory limit that the server starts with, short memory gives `full`, and every price that it accepts gets shown.
 15. A label whose `since` is over a minute ahead is on STALE.
+16. Changing a key never loses a price or an offer, or lets an old WAKE be believed, even in a crash.
 
 ## Other rules
 - It's a safe time to show a picture once the label has every piece, the price has started, and the battery can finish a refresh. A new price never waits for the store to close. Only a refresh that just clears ghosting does.
@@ -42,9 +43,10 @@
 - After UNTIL, it's as if the promotion had always had that end, so nothing happens at the old one and no `since` moves. A label that's asleep learns of it at its next waking, so it may be up to a minute late for an end that's brought forward.
 - READY gives a draft's labels their stages too. A label of the wrong size is `waiting`, whatever it reports. One that hasn't woken since the version without promotions isn't `loaded`, as that version didn't save what it had sent.
 - A removed label keeps its picture, and gets no replies. If it's added again with the same key, its count of wakings carries on, however long it was away. With a new key, it starts again. Those counts are kept for good, and don't count toward the 50,000 labels.
+- KEY gets the first that fits of `bad`, `full` and `missing`, so it gets `full` even for the key that the label has. Counts go as with REMOVE and ADD. The label keeps its `since`, and is `waiting` in READY until it wakes.
 - A token is one word if it has no ASCII white space. Other spaces, such as a no-break one, are part of the word, as they are in AUTH.
 - A token under 16 bytes gets a warning in the log. It may get `ERR busy` for a while, after wrong tries from the same address.
 - When more labels wake than the server can answer, those that have gone longest without an answer come first. A WAKE that may have waited for 0.45 s is dropped, as if it had been lost. A reply that isn't ready by 0.9 s is dropped too, though its waking has been recorded.
 - While the server can't save, labels get no replies and keep their pictures.
 - There's room for 50,000 labels, with 16 upcoming prices each. A price's or a promotion's name may take 64 bytes.
-- ADD, SET, PROMO and OFFER get `full` once the data, with 8 MiB more and 4 KiB for each label, takes 70% of the memory limit. The rest is for showing the prices that were accepted, and for one listing, drop or ending at a time. Any other command gets `full` if there's no memory to save it.
+- ADD, KEY, SET, PROMO and OFFER get `full` once the data, with 8 MiB more and 4 KiB for each label, takes 70% of the memory limit. The rest is for showing the prices that were accepted, and for one listing, drop or ending at a time. Any other command gets `full` if there's no memory to save it.

@@ -35,4 +35,4 @@ A label sends one WAKE datagram, and listens for up to 1 second. The server repl
 
 Each reply ends with a tag too, which is made from the reply followed by the WAKE's tag. A label ignores a reply unless its tag is right for the latest WAKE. A SHOW, a SLEEP or a CLEAN ends the waking, so a second copy of it is ignored too. After anything but a SLEEP, a label wakes again as soon as its battery allows.
 
-The server ignores a WAKE that's malformed, is from an unknown label, has the wrong tag, or isn't newer than the last one that it answered. That holds even if staff have since removed the label and added it again with the same key.
+The server ignores a WAKE that's malformed, is from an unknown label, has the wrong tag, or isn't newer than the last one that it answered. That holds even if staff have since removed the label and added it again with the same key, or given it another key and then that one again.

@@ -41,6 +41,7 @@ Each is one line, over TCP. The reply is `OK`, or `ERR` and a word. A listing is
 | `AUTH token` | Signs in. It has to come first. |
 | `ADD id width height key` | Adds a label. Its id is a 32-bit number, each side is up to 1,024 pixels, and its key is 32 hex digits. |
 | `REMOVE id` | Removes a label, its prices and its offers, so that it's in no listing. Its count of wakings is kept, in case it's added again. |
+| `KEY id key` | Gives a label another key. It keeps its prices and its offers, and is `silent` and on STALE until it wakes under that key. Giving the key that it has changes nothing. |
 | `SET id price picture [start]` | Sets a regular price, now or from an RFC 3339 time. `price` is a word for listings, and `picture` is a binary PBM file in base64. |
 | `CANCEL id` | Drops the label's regular prices that haven't started. |
 | `STALE` | Lists the labels that may show a wrong price. The `stale` ones come first, from the earliest `since`. Then come the `early` ones and the `unpriced` ones, each from the lowest id. |
@@ -67,7 +68,7 @@ An `unpriced` label has no price that has started, so it may still show an old o
 2. On each such label, SET the price that it should have now. Then SET again the upcoming prices that STATUS no longer lists.
 3. Look at PROMOS. DROP any promotion that's running too soon. Make and launch it again, along with any that's gone. A draft that's gone leaves no sign on STALE, and nor does a regular price that an offer hides, so look at `regular=` in STATUS too.
 
-**If a label has lost its count of wakings,** the server ignores it. Remove it, give it a new key, and add it with that key. Never give a label back an earlier key once it has lost its count: the server keeps the count for each key, so it would ignore the label, and could take a WAKE that went astray under that key for news.
+**If a label has lost its count of wakings,** the server ignores it. Give it a new key, and tell the server with KEY. Never give a label back an earlier key once it has lost its count: the server keeps the count for each key, so it would ignore the label, and could take a WAKE that went astray under that key for news.
 
 [src/rejection.stet](src/rejection.stet) explains most errors. The others are `denied` for a bad token, `too_long` for a line over 256 KiB, and `down` for a write that may not have been saved.
 
@@ -99,8 +100,9 @@ These rules are about what the server decides. **That it always replies isn't pr
 - **A label is off STALE only if its last accepted report was of its current price's picture,** and it hasn't since been told to show another. One that reports that picture, and the right size, comes off the list, unless it's `early`. Falling silent doesn't put it back, so look for `silent` in LIST too.
 - **A label whose `since` is over a minute ahead is on STALE.**
 - **Setting a price keeps the other upcoming ones,** in order, apart from one with the same start. Canceling drops just those that haven't started. The latest to have started is the regular price.
-- **ADD, REMOVE, SET and CANCEL succeed exactly when they're valid.** Neither they nor a waking change any other label or its offers.
-- **ADD, SET, PROMO and OFFER first check that there's memory to spare.** That this leaves enough for wakings and a listing is only tested, with limits of 64 to 80 MB.
+- **KEY keeps a label's size, regular prices and offers, and the count of wakings under every key.** With another key, what the label reported and was told is forgotten.
+- **ADD, REMOVE, KEY, SET and CANCEL succeed exactly when they're valid.** Neither they nor a waking change any other label or its offers.
+- **ADD, KEY, SET, PROMO and OFFER first check that there's memory to spare.** That this leaves enough for wakings and a listing is only tested, with limits of 64 to 80 MB.
 - **The server keeps every picture that a label or an offer needs, and no others.** Each is the size of its label.
 
 **For promotions:**
@@ -114,7 +116,7 @@ These rules are about what the server decides. **That it always replies isn't pr
 
 **Who may do what:**
 - **No command runs until a token has been accepted,** and no WAKE is recorded unless its tag was accepted under the label's present key. Those two checks themselves are only tested. What a label is told is saved before it's sent.
-- **A label's key makes no difference to STATUS, or to its line in a listing.** That it makes none to the other replies to staff, or to the log, is only tested. Timing isn't covered.
+- **A label's key makes no difference to STATUS, or to its line in a listing.** That it makes none to the other replies to staff, or to the log, is only tested. Timing isn't covered, and staff can tell afterward whether KEY gave a label the key that it had.
 
 **Where the proofs stop.** Pictures and transfers are told apart by 64 bits of SHA-256, and nothing proves that two never share those. The proofs trust the machine's clock. They also trust the store to save each change whole, even in a crash, and to give back what was saved. Data that's loaded isn't checked against these rules.
 
@@ -125,4 +127,4 @@ The rest is only tested. That includes:
 - that UNTIL and DROP work when memory is short
 - that every token which the server starts with can sign in
 
-The tests also run three labels over a link that loses, repeats and reorders packets, while their batteries change and staff run promotions, move their ends, and remove the labels and add them again. They crash the server as it saves, and drive the built program with 500 labels, with the largest picture, with its memory full, and through a crash in a launch of 5,000.
+The tests also run three labels over a link that loses, repeats and reorders packets, while their batteries change and staff run promotions, move their ends, change keys, and remove the labels and add them again. They crash the server as it saves, and drive the built program with 500 labels, with 2,400 waking at once, with the largest picture, with its memory full, and through a crash in a launch of 5,000.

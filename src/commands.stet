@@ -18,9 +18,10 @@ import ./state { State, database }
 
 // Returns the reply.
 pub fn run(line: [u8]) -> Text {
-  // Labels, pictures and promotions each have one way in, which checks that there's memory to
+  // Labels, keys, pictures and promotions each have one way in, which checks that there's memory to
   // spare.
   claim never uses State.add_label except [add]
+  claim never uses State.change_key except [change_key]
   claim never uses State.set_price except [set]
   claim never uses State.add_draft except [add_draft]
   claim never uses State.put_offer except [offer]
@@ -29,6 +30,7 @@ pub fn run(line: [u8]) -> Text {
   match text.words().list() {
     ["ADD", id, width, height, key] => add(parse_id(id), parse_panel(width, height), parse_key(key))
     ["REMOVE", id] => remove(parse_id(id))
+    ["KEY", id, key] => change_key(parse_id(id), parse_key(key))
     ["SET", id, name, file] => set(parse_id(id), parse_name(name), parse_picture(file), none)
     ["SET", id, name, file, starts] =>
       set(parse_id(id), parse_name(name), parse_picture(file), parse_time(starts))
@@ -62,6 +64,16 @@ fn add(id: LabelId, panel: Panel, key: RadioKey) -> Text {
 
 fn remove(id: LabelId) -> Text {
   database.change(rules.no_caller(), (state, _) => state.remove_label(id))
+  "OK"
+}
+
+fn change_key(id: LabelId, key: RadioKey) -> Text {
+  claim before saved_state.Database<State>.change<()>(_, _, _) {
+    last config.has_memory_for_growth(_) returned true
+  }
+
+  check_memory()
+  database.change(rules.no_caller(), (state, _) => state.change_key(id, key))
   "OK"
 }
 

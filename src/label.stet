@@ -21,7 +21,7 @@ pub type Label {
   pub readonly confirmed: Price? = none,
   // What it was then told to show. Only its next waking says whether it did.
   pub readonly told: Price? = none,
-  // The number of the last waking that was heard before it was removed and added again.
+  // The number of the last waking that was heard under this key, when it had it before.
   pub readonly earlier_count: u32 = 0,
   // Whether it has been sent no pieces since that waking. Older data doesn't say.
   pub readonly was_sent_no_pieces: Bool = false,

@@ -1,5 +1,5 @@
 // Runs labels against the server over a bad radio link. Their batteries come and go, while staff
-// keep changing their prices, running promotions, and removing them and adding them again.
+// keep changing their prices and keys, running promotions, and removing them and adding them again.
 import random
 import sha256
 import zone
@@ -30,7 +30,7 @@ type Shelf {
   // What staff have asked for since they added it, as a start and a price, in the order they asked.
   requests: List<(Moment, Int)> = [],
   sales: List<Sale> = [],
-  last_heard: u32 = 0,  // The number of the latest WAKE that was answered.
+  last_heard: Map<List<u8>, u32> = Map(),  // The latest WAKE that was answered under each key.
   old_wakes: List<SentWake> = [],
   old_replies: List<SentReply> = [],
 }
@@ -104,6 +104,17 @@ fn Shelf.remove(edit self, edit server: Server) {
   @is_added = false
   @requests = []
   @sales = []
+}
+
+// The label gets a new key or goes back to one that it has woken with, and keeps counting.
+fn Shelf.change_key(edit self, edit server: Server, edit rng: random.Rng) {
+  @device.key = if rng.below(2) == 0 and rng.choice(@old_wakes) is some(earlier) {
+    earlier.key
+  } else {
+    List.filled_by(16, _ => u8(rng.below(256)))
+  }
+
+  server.state.change_key(@device.id, @device.key)
 }
 
 fn Shelf.set_price(edit self, edit server: Server, price: Int, starts: Moment?) {
@@ -189,11 +200,12 @@ fn Shelf.transfers_to(self, wanted: List<u8>, screen: List<u8>) -> List<List<u8>
 
 fn Shelf.deliver_wake(edit self, edit server: Server, wake: SentWake) -> List<SentReply> {
   replies = server.replies_to(wake.datagram)
-  is_news = @is_added and wake.key == @device.key and wake.waking > @last_heard
+  is_news =
+    @is_added and wake.key == @device.key and wake.waking > (@last_heard.get(wake.key) else 0)
   expect replies.is_empty() == not is_news
   if not is_news { return [] }
 
-  @last_heard = wake.waking
+  @last_heard[wake.key] = wake.waking
   wanted = @wanted(server.now)
   is_behind = wanted is not none and wake.screen != wanted
   expect server.stale_ids().has(@device.id) == (wake.screen != wanted)
@@ -275,6 +287,7 @@ fn Shelf.take_random_step(edit self, edit server: Server, edit rng: random.Rng) 
     30 => @drop_a_sale(edit server, is_whole: rng.below(2) == 0)
     31 => server.catch_up()
     32 | 33 => @move_an_end(edit server, edit rng)
+    34 | 35 if @is_added => @change_key(edit server, edit rng)
     else => @wake(edit server, edit rng, percent_lost: 25)
   }
 }

@@ -20,8 +20,8 @@ pub type State {
   pub readonly labels: store.Table<LabelId, Label> = store.Table(max_rows: max_labels),
   // These are apart from the labels, whose rows are saved again at every waking.
   pictures: store.Table<(LabelId, Fingerprint), Picture> = store.Table(),
-  // Each removed label's count of wakings, by the fingerprint of its key. Without it, an old WAKE
-  // would be believed once the label was added again.
+  // Each label's count of wakings under a key that it no longer has, by that key's fingerprint.
+  // Without it, an old WAKE would be believed once the label had that key again.
   counts: store.Table<(LabelId, Fingerprint), u32> = store.Table(),
   pub readonly promotions: store.Table<PromotionName, Promotion> = store.Table(),
   // These are apart from the labels too, so a promotion never writes a regular price's row.
@@ -169,6 +169,43 @@ pub fn keeps_its_count(
   state.remove_label(id) catch _ { return proof_only(false) }
   state.add_label(id, panel, before.key) catch _ { return proof_only(true) }
   proof_only(state.labels.row(id)?.is_news(report) == before.is_news(report))
+}
+
+// The label is as good as new to the radio, and has all of its prices and offers.
+pub fn State.change_key(edit self, id: LabelId, key: RadioKey) {
+  spec known = (old @labels).row(id)
+  claim fails == (known is none)
+  claim if fails or known?.key == key { identical(self, old self) }
+  claim if (old self).is_valid() { @is_valid() }
+
+  // **Nothing is lost.** The label keeps its size, its regular prices, its offers and its `since`.
+  claim @differs_only_for(old self, id)
+    and identical(@offers, old @offers)
+    and identical(@resumed, old @resumed)
+  claim if known is some(before) {
+    @labels.row(id) is some(after)
+      and after.key == key
+      and after.panel == before.panel
+      and after.schedule == before.schedule
+  }
+
+  // What it reported and was told under another key is forgotten.
+  claim if known?.key != key and @labels.row(id) is some(after) {
+    after.last_waking is none and after.confirmed is none and after.told is none
+  }
+
+  // **Old WAKEs.** Each key's count stays where it was, so a new key's starts again.
+  claim every owner: LabelId, name: Fingerprint {
+    @last_answered(owner, name) == (old self).last_answered(owner, name)
+  }
+
+  before = @label(id)
+  if before.key == key { return }
+
+  @counts.put((id, picture.fingerprint_of(before.key)), before.count())
+  var label = Label(before.panel, key, @counts.get((id, picture.fingerprint_of(key))) else 0)
+  label.schedule = before.schedule
+  @save(id, label)
 }
 
 // If `starts` is none, the price starts now.
