@@ -32,7 +32,7 @@ pub fn Datagram.is_worth_beginning(self, now: MonotonicTime) -> Bool {
 
 // Returns none once it's too late.
 pub fn Datagram.time_to_send(self, now: MonotonicTime) -> Duration? {
-  claim if result is some(left) { now + left < @arrived_after + 1s }
+  claim if result is some(left) { now - @arrived_after + left < 1s }
 
   age = now - @arrived_after
   if age < send_within { send_within - age } else { none }
