@@ -85,7 +85,7 @@ An `unpriced` label has no price that has started, so it may still show an old o
 ## What's proved
 A label's *current price* is its running offer, or else its regular price. A *transfer* is the full image or the rectangles that a label collects, in pieces.
 
-These rules are about what the server decides. **That it always replies isn't proved.** If memory runs short, a save fails or the code panics, a waking goes unanswered or a valid command fails, and that can happen again at every try.
+These rules are about what the server decides. **That it always replies isn't proved.** If the server is busy, memory runs short, a save fails or the code panics, a waking goes unanswered or a valid command fails, and that can happen again at every try.
 
 **At each waking,** going by what the label reports:
 - **A label is told to show a picture exactly when** it doesn't show its current price, is the size it was added with, has at least 2.4 V, and reports every piece of the transfer for that price.
@@ -124,7 +124,8 @@ The rest is only tested. That includes:
 - reading commands, settings and PBM files, the packets' bytes, and passing the right time to the proved code
 - which error a refusal gives, and which label it names
 - sorting and writing out the listings, and the time in `since`
+- that replies come while their labels listen, and that labels take turns when too many wake. The time that's left is checked before every reply
 - that UNTIL and DROP work when memory is short
 - that every token which the server starts with can sign in
 
-The tests also run three labels over a link that loses, repeats and reorders packets, while their batteries change and staff run promotions, move their ends, change keys, and remove the labels and add them again. They crash the server as it saves, and drive the built program with 500 labels, with 2,400 waking at once, with the largest picture, with its memory full, and through a crash in a launch of 5,000.
+The tests also run three labels over a link that loses, repeats and reorders packets, while their batteries change and staff run promotions, move their ends, change keys, and remove the labels and add them again. They crash the server as it saves, and drive the built program with 500 labels, with 2,400 waking at once, with the largest picture, with its memory full, and through a crash in a launch of 5,000. slow/repricing.py, which is run by hand, gives 5,000 labels new photos while each wakes by its own clock.

@@ -1,5 +1,7 @@
 # Reviews
 
+Both bugs below have since been fixed. Of the gaps, a fast clock now gives `early`, KEY cures a lost count, STATUS gives a hidden regular price, README.md gives LAUNCH's delay, and UNTIL's `ERR overlap` is settled.
+
 ## 2027-01-08, at b5c6681
 One bug was found, and only with a memory limit under 64 MB.
 
