@@ -79,7 +79,8 @@ An `unpriced` label has no price that has started, so it may still show an old o
 - Data from before promotions still opens, but an earlier version can't open this one's.
 - A PBM file with a comment after its height is refused.
 - With memory at its fullest, several listings at once may be cut off. So may scores of people who send the largest pictures at once.
-- Data that already fills the memory limit, as it may after that's lowered, can block wakings until the limit is raised. It can also keep an ended promotion's memory from being freed by itself, and a very large promotion from being dropped all at once.
+- The server still starts after its memory limit has been lowered, but data that fills the new limit can block wakings. It can also keep an ended promotion's memory from being freed by itself, and a very large promotion from being dropped all at once. With 81 MB in use and a limit of 90 MB, CANCEL made room, and the price arrived. With a limit of 80 MB, even AUTH got no reply. Raising the limit again cured that, with nothing lost.
+- A label that hasn't woken since the version without promotions isn't `loaded` in READY, as that version didn't save what it had sent.
 - A count of wakings that an earlier version's FORGET dropped is gone. Give such a label a new key, or a recording of one of its old WAKEs could be believed.
 
 ## What's proved
