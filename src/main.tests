@@ -91,6 +91,11 @@ fn wake(edit device: Device) -> List<Text> {
   replies.map(reply => device.obey(reply))
 }
 
+fn wake_numbered(edit device: Device, number: u32) -> List<Text> {
+  device.waking = number - 1
+  wake(edit device)
+}
+
 // Wakes a label until it gets something other than pieces, and returns that.
 fn download(edit device: Device) -> Text {
   for _ in 0..100 {
@@ -251,6 +256,15 @@ test "a price needs a label, a picture of its size, and a start that's still to 
   })
 }
 
+test "a price replaces one that starts at the same moment, though it's written in another zone" {
+  with_server(() => {
+    _ = showing(19)
+    expect command("SET 1 2.19 {upload(21)} 2099-01-01T09:00:00+01:00") == "OK"
+    expect command("SET 1 2.29 {upload(22)} 2099-01-01T08:00:00Z") == "OK"
+    expect listed("STATUS 1")[1..] == ["next=2.29 starts=2099-01-01T08:00:00.000Z"]
+  })
+}
+
 // ## Labels
 
 test "a changed price arrives as a patch, over several wakings" {
@@ -328,6 +342,22 @@ test "a WAKE gets no reply if it's forged, repeated, late or from an unknown lab
     expect transmit(1, latest + [0]).is_empty()
     expect transmit(1, latest).size == 1
     for ignored in [latest, late, stranger.wake(), [1]] { expect transmit(1, ignored).is_empty() }
+  })
+}
+
+test "a WAKE with a good tag and a field out of range is ignored, and its number isn't used up" {
+  with_server(() => {
+    var device = showing(19)
+    expect wake_numbered(edit device, 20) == ["sleep 60"]
+    status = command("STATUS 1")
+    var faulty: List<Device> = [
+      Device { ..device, room: 0 },
+      Device { ..device, width: 0 },
+      Device { ..device, height: 1025 },
+    ]
+    for edit sender in faulty { expect wake_numbered(edit sender, 21).is_empty() }
+    expect command("STATUS 1") == status
+    expect wake_numbered(edit device, 21) == ["sleep 60"]
   })
 }
 
@@ -554,6 +584,16 @@ test "stale labels are listed oldest first, with what holds them up" {
     (one, two) = ("1 stale low_battery shows=10 wants=30", "2 stale silent shows=10 wants=20")
     expect listed("STALE") == [two, one, "3 unpriced silent"]
     expect listed("LIST") == [one, two, "3 unpriced silent"]
+  })
+}
+
+test "a label with the right picture is stale if it's the wrong size, but not for a low battery" {
+  with_server(() => {
+    var device = Device { ..showing(19), width: 295, millivolts: 2399 }
+    expect wake(edit device) == ["sleep 60"] and listed("STALE") == ["1 stale wrong_size wants=19"]
+    device.width = 296
+    expect wake(edit device) == ["sleep 60"] and listed("STALE").is_empty()
+    expect listed("LIST") == ["1 current low_battery shows=19 wants=19"]
   })
 }
 
@@ -794,6 +834,25 @@ test "a draft is launched once, if it has labels, and apart from their 16 upcomi
     skip_to(t + 100s)
     expect command("DROP x 1") == "OK" and command("LAUNCH x") == "ERR launched"
     expect untimed("PROMOS") == ["x running labels=0"]
+  })
+}
+
+test "OFFER gets the first refusal that fits, and leaves a launched offer as it was" {
+  with_server(() => {
+    _ = showing(19)
+    t = server_time()
+    launch("x", t + 1h, t + 2h, [1], 14)
+    tiny = codec.base64("P4 8 1\nx")
+    for (arguments, reason) in [
+      ("9 13 !", "bad"),
+      ("9 13 {tiny}", "missing"),
+      ("1 13 {tiny}", "size"),
+      ("1 13 {upload(13)}", "launched"),
+    ] {
+      expect command("OFFER x {arguments}") == "ERR {reason}"
+    }
+
+    expect listed("READY x") == ["1 14 waiting ok"]
   })
 }
 
@@ -1178,6 +1237,38 @@ test "KEY gets the first refusal that fits, and an earlier key's count carries o
   })
 }
 
+test "a loaded label stays so under its own key, and needs no pieces again under a new one" {
+  with_server(() => {
+    var device = showing(19)
+    t = server_time()
+    launch("x", t + 1h, t + 2h, [1], 14)
+    confirm(edit device, 19)
+    expect command("KEY 1 {key.upper_ascii()}") == "OK" and listed("READY x") == ["1 14 loaded ok"]
+    expect command("KEY 1 {other_key}") == "OK" and listed("READY x") == ["1 14 waiting silent"]
+    device.start_again(other_key)
+    expect wake(edit device) == ["sleep 60"] and listed("READY x") == ["1 14 loaded ok"]
+  })
+}
+
+test "each key has one count, whether the label gets that key by KEY or by ADD" {
+  with_server(() => {
+    var under_first = showing(19)
+    expect wake_numbered(edit under_first, 20) == ["sleep 60"]
+    var under_other = copy under_first
+    under_other.start_again(other_key)
+    expect command("KEY 1 {other_key}") == "OK"
+    expect wake_numbered(edit under_other, 5) == ["sleep 60"]
+
+    run_all(["REMOVE 1", "ADD 1 296 128 {key}"])
+    expect wake_numbered(edit under_first, 20).is_empty()
+    expect wake_numbered(edit under_first, 21) == ["sleep 60"]
+
+    expect command("KEY 1 {other_key}") == "OK"
+    expect wake_numbered(edit under_other, 5).is_empty()
+    expect wake_numbered(edit under_other, 6) == ["sleep 60"]
+  })
+}
+
 // All that staff can see of label 1's prices and offers.
 fn prices_and_offers() -> List<Text> {
   ["since={price_since(1)}"] + listed("STATUS 1")[1..] + listed("PROMOS")
@@ -1279,6 +1370,25 @@ test "after a fast clock, STALE lists the labels whose prices it changed" {
     expect listed("STATUS 2") == ["2 early silent shows=19 wants=19"]
     skip_to(t + 2h - 60s)
     expect listed("STATUS 2") == ["2 current silent shows=19 wants=19"]
+  })
+}
+
+test "an offer that a fast clock started is early, until its promotion is dropped" {
+  with_server(() => {
+    var device = showing(19)
+    t = server_time()
+    launch("x", t + 1h, t + 3h, [1], 14)
+    skip_to(t + 2h)
+    wait(3s)
+    skip_to(t + 5s)
+    confirm(edit device, 14)
+    expect listed("STALE") == ["1 early ok shows=14 wants=14"] and price_since(1) == t + 1h
+    expect untimed("PROMOS") == ["x running labels=1"]
+
+    expect command("DROP x") == "OK"
+    expect listed("STALE") == ["1 stale ok shows=14 wants=19"] and price_since(1) <= server_time()
+    confirm(edit device, 19)
+    expect listed("STALE").is_empty()
   })
 }
 
