@@ -9,16 +9,16 @@ import server/scenarios {
   checkpoint, move_clock, power_loss, send_sigterm, set_disk_fault, start, udp_connect_to, wait,
   write_bytes,
 }
-import ./drawing { Block, usual_panel }
 import ./firmware { Device }
+import ./scenes/shop {
+  command, confirm, download, draft, held_picture, is_time, key, launch, listed, offer, other_key,
+  pixels, price_since, run_all, running_week, send, server_time, set_price, settle, showing,
+  skip_to, skip_to_hour, token, transmit, untimed, upload, wake, wake_numbered,
+}
 
 with scenarios
 
-const token = "0123456789abcdefghij"
-const key = "000102030405060708090a0b0c0d0e0f"
-const other_key = "f0e1d2c3b4a5968778695a4b3c2d1e0f"
-
-fn with_server(scenario: fn(), flags: [Text] = []) {
+pub fn with_server(scenario: fn(), flags: [Text] = []) {
   scenarios.run(
     main,
     settings: [
@@ -35,86 +35,6 @@ fn with_server(scenario: fn(), flags: [Text] = []) {
       scenario()
     },
   )
-}
-
-fn server_time() -> Moment { Moment.from_ms(checkpoint().at) }
-
-// Moves the server's clock to that hour of the next day.
-fn skip_to_hour(hour: Int) {
-  now = server_time()
-  move_clock(now.round_down(24h) + 1h * (24 + hour) - now)
-}
-
-fn send(connection: Str, line: Str) -> Text {
-  write_bytes(connection, "{line}\n", 10s).bytes().utf8_lossy().trim_end()
-}
-
-// Signs in, runs one command and hangs up. The reply is empty if there wasn't one.
-fn command(line: Str, connection: Str = "staff") -> Text {
-  reply = if send(connection, "AUTH {token}") == "OK" { send(connection, line) } else { "" }
-  scenarios.close(connection)
-  reply
-}
-
-fn is_time(field: Str) -> Bool { field.starts_with("since=") or field.starts_with("heard=") }
-
-// Returns the lines of a listing, without their times.
-fn listed(line: Str) -> List<Text> {
-  reply = command(line)
-  lines = reply.lines()
-  expect lines[0] == "OK {lines.size - 1}"
-  lines[1..].map(it => it.split(' ').filter(field => not is_time(field)).join(" "))
-}
-
-// Each price's picture is a block with that many rows.
-fn pixels(price: Int) -> List<u8> {
-  drawing.with_blocks(usual_panel, [Block { x: 80, y: 0, width: 160, height: price }]).bytes
-}
-
-fn upload(price: Int) -> Text { codec.base64(concat(["P4 296 128\n", pixels(price)])) }
-
-// Sends a datagram from a label's address, and returns the replies.
-fn transmit(id: u32, datagram: [u8]) -> List<List<u8>> {
-  udp_connect_to("label-{id}", 8091)
-  var replies = List<List<u8>>(), reply = write_bytes("label-{id}", datagram, 200ms).bytes()
-  while not reply.is_empty() {
-    replies.push(reply)
-    reply = write_bytes("label-{id}", [], 10ms).bytes()
-  }
-
-  replies
-}
-
-// Wakes a label once, and returns what each reply told it.
-fn wake(edit device: Device) -> List<Text> {
-  replies = transmit(device.id, device.wake())
-  replies.map(reply => device.obey(reply))
-}
-
-fn wake_numbered(edit device: Device, number: u32) -> List<Text> {
-  device.waking = number - 1
-  wake(edit device)
-}
-
-// Wakes a label until it gets something other than pieces, and returns that.
-fn download(edit device: Device) -> Text {
-  for _ in 0..100 {
-    if wake(edit device) is [order] and order != "piece" { return order }
-  }
-
-  panic("the transfer doesn't end")
-}
-
-fn set_price(id: u32, price: Int) { expect command("SET {id} {price} {upload(price)}") == "OK" }
-
-// Adds a label, and has it show and confirm a price.
-fn showing(price: Int, id: u32 = 1) -> Device {
-  expect command("ADD {id} 296 128 {key}") == "OK"
-  set_price(id, price)
-  var device = Device { id }
-  expect download(edit device) == "show image"
-  expect wake(edit device) == ["sleep 60"] and device.screen == pixels(price)
-  device
 }
 
 // ## Settings
@@ -684,20 +604,6 @@ test "a price starts on time for the label and for each command, though the labe
 
 // ## Promotions
 
-fn skip_to(moment: Moment) { move_clock(moment - server_time()) }
-
-// Runs the commands together, which takes less of a scene's time, and expects each to get OK.
-fn run_all(lines: [Text]) {
-  expected = "OK\n".repeat(1 + lines.size)
-  sent = "AUTH {token}\n{lines.join("\n")}\n"
-  replies = scenarios.write_bytes_until("staff", sent, 10s, it => it.bytes().size >= expected.size)
-  expect replies.bytes().utf8_lossy() == expected
-  scenarios.close("staff")
-}
-
-// Returns the lines of a listing, without any times at all.
-fn untimed(line: Str) -> List<Text> { listed(line).map(it => "{it.cut_text(" starts=").0}") }
-
 test "promotions are listed by start and then by name, and survive a power failure" {
   with_server(() => {
     t = server_time()
@@ -753,8 +659,6 @@ test "a promotion ends by itself, even after a full disk, and the clock can't br
   })
 }
 
-fn offer(name: Str, id: u32, price: Int) -> Text { "OFFER {name} {id} {price} {upload(price)}" }
-
 test "an offer needs a draft, a label and a picture of its size, and goes with DROP or REMOVE" {
   with_server(() => {
     t = server_time()
@@ -780,15 +684,6 @@ test "an offer needs a draft, a label and a picture of its size, and goes with D
     run_all([offer("x", 3, 49), "DROP x", "PROMO x {t + 100s} {t + 200s}"])
     expect untimed("PROMOS") == ["x draft labels=0", "y draft labels=0"]
   })
-}
-
-// The commands that make a draft, and offer each of the labels that price.
-fn draft(name: Str, starts: Moment, ends: Moment, ids: [u32], price: Int) -> List<Text> {
-  ["PROMO {name} {starts} {ends}"] + ids.map(id => offer(name, id, price))
-}
-
-fn launch(name: Str, starts: Moment, ends: Moment, ids: [u32], price: Int) {
-  run_all(draft(name, starts, ends, ids, price) + ["LAUNCH {name}"])
 }
 
 test "a launch names the lowest label that's unpriced or overlaps, and then changes nothing" {
@@ -867,33 +762,6 @@ test "a promotion that has just ended can't be launched or added to, and overlap
       each(("LAUNCH b", "ERR missing"), (offer("b", 1, 19), "ERR missing"), ("LAUNCH c", "OK"))
     expect command(line) == reply
   })
-}
-
-// Wakes a label until it's told to sleep, and returns for how long.
-fn settle(edit device: Device) -> Duration {
-  for _ in 0..10 {
-    if download(edit device).strip_prefix("sleep ") is some(seconds) {
-      return 1s * (seconds.to_int() else panic("it's a number"))
-    }
-  }
-
-  panic("it never sleeps")
-}
-
-fn confirm(edit device: Device, price: Int) {
-  _ = settle(edit device)
-  expect device.screen == pixels(price)
-}
-
-// What the label would show if it applied the patch that it holds.
-fn held_picture(device: Device) -> List<u8> {
-  firmware.patched(device.screen, 296, device.pieces.values().flat_map(piece => piece))
-}
-
-fn price_since(id: u32) -> Moment {
-  status = command("STATUS {id}")
-  field = status.words().filter_map(word => word.strip_prefix("since="))[0]
-  time.parse(field) else panic("it's a time")
 }
 
 test "an offer is sent ahead once it's launched, and so is the regular price that follows it" {
@@ -1061,17 +929,6 @@ test "a label is showing from its report of the picture until it's told another,
 }
 
 // ## Moving an end
-
-// Sets up labels whose regular price is 19, and that have confirmed the 14 of `week`. It began a
-// minute before the moment that's returned, and ends that long after it.
-fn running_week(ids: [u32], lasts: Duration) -> (List<Device>, Moment) {
-  var devices = ids.map(id => showing(19, id))
-  t = server_time() + 30s
-  launch("week", t - 60s, t + lasts, ids, 14)
-  for edit device in devices { confirm(edit device, 14) }
-  skip_to(t)
-  (devices, t)
-}
 
 test "nothing happens at the old end of a promotion that's made longer" {
   with_server(() => {
