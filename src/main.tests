@@ -11,9 +11,9 @@ import server/scenarios {
 }
 import ./firmware { Device }
 import ./scenes/shop {
-  command, confirm, download, draft, held_picture, is_time, key, launch, listed, offer, other_key,
-  pixels, price_since, run_all, running_week, send, server_time, set_price, settle, showing,
-  skip_to, skip_to_hour, token, transmit, untimed, upload, wake, wake_numbered,
+  command, confirm, download, draft, held_picture, key, launch, listed, offer, other_key, pixels,
+  price_since, run_all, running_week, send, server_time, set_price, settle, showing, skip_to,
+  skip_to_hour, token, transmit, untimed, upload, wake, wake_numbered,
 }
 
 with scenarios
@@ -227,7 +227,7 @@ test "a label that was added with the wrong size gets no picture" {
     set_price(1, 10)
     var device = Device { width: 128, height: 296 }
     expect wake(edit device) == ["sleep 60"]
-    expect listed("STALE") == ["1 stale wrong_size wants=10"]
+    expect untimed("STALE") == ["1 stale wrong_size wants=10"]
   })
 }
 
@@ -300,16 +300,16 @@ test "a label that's added again is on the stale list until it confirms a new pr
     var device = showing(10, id: 17)
     expect command("REMOVE 17") == "OK"
     expect command("ADD 17 296 128 {key}") == "OK"
-    expect listed("STALE") == ["17 unpriced silent"]
+    expect untimed("STALE") == ["17 unpriced silent"]
     expect wake(edit device) == ["sleep 60"] and device.screen == pixels(10)
-    expect listed("STALE") == ["17 unpriced ok"]
+    expect untimed("STALE") == ["17 unpriced ok"]
     start([])
-    expect listed("STALE") == ["17 unpriced ok"]
+    expect untimed("STALE") == ["17 unpriced ok"]
 
     set_price(17, 20)
-    expect listed("STALE") == ["17 stale ok wants=20"]
+    expect untimed("STALE") == ["17 stale ok wants=20"]
     expect download(edit device) == "show image"
-    expect listed("STALE") == ["17 stale ok told=20 wants=20"]
+    expect untimed("STALE") == ["17 stale ok told=20 wants=20"]
     expect wake(edit device) == ["sleep 60"] and listed("STALE").is_empty()
   })
 }
@@ -327,7 +327,7 @@ test "an old WAKE can't take a label that's added again off the stale list" {
     start([])
     add_again(10)  // The count has to last even if the label isn't heard in between.
     expect transmit(1, recording).is_empty()
-    expect listed("STALE") == ["1 stale silent wants=10"]
+    expect untimed("STALE") == ["1 stale silent wants=10"]
     expect download(edit device) == "show image" and device.screen == pixels(10)
   })
 }
@@ -346,7 +346,7 @@ test "FORGET is unknown, and a recorded WAKE isn't believed under the same key o
     expect command("ADD 17 296 128 {key}") == "OK"
     set_price(17, 10)
     expect transmit(17, recording).is_empty()
-    expect listed("STALE") == ["17 stale silent wants=10"]
+    expect untimed("STALE") == ["17 stale silent wants=10"]
     expect download(edit device) == "show image" and device.screen == pixels(10)
 
     expect command("REMOVE 17") == "OK"
@@ -369,7 +369,7 @@ test "a WAKE isn't believed again if its label has had another key in between" {
 
     add_again(10)
     expect transmit(1, recording).is_empty()
-    expect listed("STALE") == ["1 stale silent wants=10"]
+    expect untimed("STALE") == ["1 stale silent wants=10"]
   })
 }
 
@@ -452,9 +452,9 @@ test "a label is stale until it confirms the new picture" {
     var device = showing(10)
     expect listed("STALE").is_empty()
     set_price(1, 20)
-    expect listed("STALE") == ["1 stale ok shows=10 wants=20"]
+    expect untimed("STALE") == ["1 stale ok shows=10 wants=20"]
     expect download(edit device) == "show patch"
-    expect listed("STALE") == ["1 stale ok shows=10 told=20 wants=20"]
+    expect untimed("STALE") == ["1 stale ok shows=10 told=20 wants=20"]
     expect wake(edit device) == ["sleep 60"]
     expect listed("STALE").is_empty()
   })
@@ -470,7 +470,7 @@ test "a price that's put back just after a SHOW is stale, whether or not the lab
     if was_heard { expect device.obey(show) == "show patch" }
 
     set_price(1, 10)
-    expect listed("STALE") == ["1 stale ok shows=10 told=11 wants=10"]
+    expect untimed("STALE") == ["1 stale ok shows=10 told=11 wants=10"]
     expect download(edit device) == if was_heard { "show patch" } else { "sleep 60" }
     expect device.obey(show) == "ignored" and device.screen == pixels(10)
   })
@@ -485,7 +485,7 @@ test "a SHOW that's on its way when the price changes is obeyed, and the label s
     set_price(1, 12)
     expect device.obey(show) == "show patch" and device.screen == pixels(11)
     expect wake(edit device) == ["piece"]
-    expect listed("STALE") == ["1 stale ok shows=11 wants=12"]
+    expect untimed("STALE") == ["1 stale ok shows=11 wants=12"]
     expect wake(edit device) == ["show patch"] and device.screen == pixels(12)
   })
 }
@@ -502,18 +502,18 @@ test "stale labels are listed oldest first, with what holds them up" {
     expect wake(edit weak) == ["sleep 60"]
 
     (one, two) = ("1 stale low_battery shows=10 wants=30", "2 stale silent shows=10 wants=20")
-    expect listed("STALE") == [two, one, "3 unpriced silent"]
-    expect listed("LIST") == [one, two, "3 unpriced silent"]
+    expect untimed("STALE") == [two, one, "3 unpriced silent"]
+    expect untimed("LIST") == [one, two, "3 unpriced silent"]
   })
 }
 
 test "a label with the right picture is stale if it's the wrong size, but not for a low battery" {
   with_server(() => {
     var device = Device { ..showing(19), width: 295, millivolts: 2399 }
-    expect wake(edit device) == ["sleep 60"] and listed("STALE") == ["1 stale wrong_size wants=19"]
+    expect wake(edit device) == ["sleep 60"] and untimed("STALE") == ["1 stale wrong_size wants=19"]
     device.width = 296
     expect wake(edit device) == ["sleep 60"] and listed("STALE").is_empty()
-    expect listed("LIST") == ["1 current low_battery shows=19 wants=19"]
+    expect untimed("LIST") == ["1 current low_battery shows=19 wants=19"]
   })
 }
 
@@ -524,13 +524,13 @@ test "unpriced labels come after the stale ones, with the lowest id first" {
     wait(1s)
     set_price(5, 10)
     stale: List<Text> = ["7 stale silent wants=10", "5 stale silent wants=10"]
-    expect listed("STALE") == stale + ["3 unpriced silent", "9 unpriced silent"]
+    expect untimed("STALE") == stale + ["3 unpriced silent", "9 unpriced silent"]
 
     // That holds even if the clock is set back to before those prices started.
     move_clock(-1h)
     for id in [4_294_967_295, 256, 10] { expect command("ADD {id} 8 8 {key}") == "OK" }
     unpriced = [3, 9, 10, 256, 4_294_967_295].map(id => "{id} unpriced silent")
-    expect listed("STALE") == stale + unpriced
+    expect untimed("STALE") == stale + unpriced
   })
 }
 
@@ -540,9 +540,9 @@ test "a label whose only price is upcoming is unpriced, and then stale until it 
     expect command("ADD 4 296 128 {key}") == "OK"
     expect command("SET 4 10 {upload(10)} {server_time() + 5s}") == "OK"
     expect download(edit device).starts_with("sleep") and device.pieces.size == 50
-    expect listed("STALE") == ["4 unpriced ok"]
+    expect untimed("STALE") == ["4 unpriced ok"]
     wait(5s)
-    expect listed("STALE") == ["4 stale ok wants=10"]
+    expect untimed("STALE") == ["4 stale ok wants=10"]
     expect wake(edit device) == ["show image"]
     expect wake(edit device) == ["sleep 60"] and listed("STALE").is_empty()
   })
@@ -560,7 +560,7 @@ test "a spare label comes off the stale list once it's blank, or removed" {
     expect command("ADD 8 296 128 {key}") == "OK"
     expect command("REMOVE 8") == "OK"
     expect listed("STALE").is_empty()
-    expect listed("LIST") == ["6 current ok shows=spare wants=spare"]
+    expect untimed("LIST") == ["6 current ok shows=spare wants=spare"]
   })
 }
 
@@ -570,7 +570,8 @@ test "an upcoming price is sent ahead, and shown when it starts unless it's canc
     starts = server_time() + 2m
     expect command("SET 1 60 {upload(60)} {starts}") == "OK"
     expect download(edit device) == "sleep 60"
-    expect listed("STATUS 1") == ["1 current ok shows=10 wants=10", "next=60 starts={starts}"]
+    expect untimed("STATUS 1") == ["1 current ok shows=10 wants=10", "next=60"]
+    expect listed("STATUS 1")[1] == "next=60 starts={starts}"
 
     is_canceled = each(true, false)
     if is_canceled { expect command("CANCEL 1") == "OK" }
@@ -595,7 +596,7 @@ test "a price starts on time for the label and for each command, though the labe
     behind = "1 stale ok shows=10 wants=11"
     match each("STALE", "LIST", "STATUS 1", "CANCEL 1") {
       "CANCEL 1" => expect command("CANCEL 1") == "OK"  // It's too late to cancel it.
-      listing => expect listed(listing) == [behind]
+      listing => expect untimed(listing) == [behind]
     }
 
     expect wake(edit device) == ["show patch"] and device.screen == pixels(11)
@@ -698,7 +699,7 @@ test "a launch names the lowest label that's unpriced or overlaps, and then chan
     set_price(2, 99)
     expect command("LAUNCH b") == "ERR overlap 3"
     expect untimed("PROMOS") == ["a scheduled labels=1", "b draft labels=4"]
-    expect listed("STATUS 1") == ["1 stale silent wants=99"]
+    expect untimed("STATUS 1") == ["1 stale silent wants=99"]
 
     expect command("DROP b 3") == "OK" and command("LAUNCH b") == "ERR unpriced 256"
     run_all(["DROP b 256", "LAUNCH b"])
@@ -779,7 +780,7 @@ test "an offer is sent ahead once it's launched, and so is the regular price tha
     expect wake(edit device) == ["sleep 2"]
 
     skip_to(t + 10s)
-    expect listed("STALE") == ["1 stale ok shows=19 wants=14", "2 stale ok shows=29 wants=24"]
+    expect untimed("STALE") == ["1 stale ok shows=19 wants=14", "2 stale ok shows=29 wants=24"]
     expect untimed("PROMOS") == ["week running labels=2"] and price_since(2) == t + 10s
     expect wake(edit device) == ["show patch"]
     confirm(edit device, 14)
@@ -789,7 +790,7 @@ test "an offer is sent ahead once it's launched, and so is the regular price tha
 
     skip_to(t + 20s)
     expect command("READY week") == "ERR missing"
-    expect listed("STALE") == ["1 stale ok shows=14 wants=19"] and listed("PROMOS").is_empty()
+    expect untimed("STALE") == ["1 stale ok shows=14 wants=19"] and listed("PROMOS").is_empty()
     expect wake(edit device) == ["show patch"] and device.screen == pixels(19)
   })
 }
@@ -813,7 +814,7 @@ test "regular prices carry on under an offer, which ends even while the server i
     wait(30s)
     start([])
     wait(each(0s, 2s))  // The end is saved in between.
-    expect listed("STATUS 1") == ["1 stale ok shows=14 wants=21"] and price_since(1) == t + 20s
+    expect untimed("STATUS 1") == ["1 stale ok shows=14 wants=21"] and price_since(1) == t + 20s
     confirm(edit device, 21)
   })
 }
@@ -834,7 +835,7 @@ test "one offer follows another with nothing between, and a weak label is stale 
     }
 
     confirm(edit device, 19)
-    expect listed("STALE") == ["2 stale low_battery shows=14 wants=19"]
+    expect untimed("STALE") == ["2 stale low_battery shows=14 wants=19"]
     expect price_since(2) == t + 15s
   })
 }
@@ -848,16 +849,16 @@ test "a late launch takes effect at once, and so does dropping or removing a lab
     expect command("LAUNCH late") == "OK"
     launched = price_since(1)
     expect t + 2s <= launched < t + 2200ms and price_since(3) == launched
-    expect listed("STALE") == [1, 2, 3].map(id => "{id} stale ok shows=19 wants=14")
+    expect untimed("STALE") == [1, 2, 3].map(id => "{id} stale ok shows=19 wants=14")
     for edit device in devices { confirm(edit device, 14) }
 
     skip_to(t + 5s)
     expect command("DROP late 1") == "OK" and t + 5s <= price_since(1) < t + 5200ms
-    expect listed("STALE") == ["1 stale ok shows=14 wants=19"]
+    expect untimed("STALE") == ["1 stale ok shows=14 wants=19"]
     run_all(["REMOVE 2", "ADD 2 296 128 {key}"])
-    expect listed("STATUS 2") == ["2 unpriced silent"]
+    expect untimed("STATUS 2") == ["2 unpriced silent"]
     expect untimed("PROMOS") == ["late running labels=1"]
-    expect command("DROP late") == "OK" and listed("STATUS 3") == ["3 stale ok shows=14 wants=19"]
+    expect command("DROP late") == "OK" and untimed("STATUS 3") == ["3 stale ok shows=14 wants=19"]
 
     // Dropping an offer that never ran doesn't move `since`.
     dropped = price_since(3)
@@ -956,7 +957,7 @@ test "a label wakes on time for an end that's brought forward" {
     expect wake(edit devices[0]) == ["sleep 6"]
 
     skip_to(t + 10s)
-    expect listed("PROMOS").is_empty() and listed("STALE") == ["1 stale ok shows=14 wants=19"]
+    expect listed("PROMOS").is_empty() and untimed("STALE") == ["1 stale ok shows=14 wants=19"]
     expect price_since(1) == t + 10s
     expect wake(edit devices[0]) == ["show patch"] and devices[0].screen == pixels(19)
   })
@@ -987,7 +988,7 @@ test "a draft's end can be moved, and so can a scheduled promotion's, even to wh
     t = server_time()
     run_all(draft("x", t + 100s, t + 200s, [1], 14) + ["UNTIL x {t + 300s}"])
     expect listed("PROMOS") == ["x draft labels=1 starts={t + 100s} ends={t + 300s}"]
-    expect listed("STATUS 1") == ["1 current ok shows=19 wants=19"]
+    expect untimed("STATUS 1") == ["1 current ok shows=19 wants=19"]
     run_all(["LAUNCH x", "UNTIL x {t + 150s}", "UNTIL x {t + 150s}"])
     expect listed("PROMOS") == ["x scheduled labels=1 starts={t + 100s} ends={t + 150s}"]
   })
@@ -1010,7 +1011,7 @@ test "UNTIL gets the first refusal that fits, and can't bring back a promotion t
     expect listed("PROMOS") == ["week running labels=1 starts={t - 60s} ends={t + 5s}"]
     skip_to(t + 5s)
     expect command("UNTIL week {t + 50s}") == "ERR missing"
-    expect listed("STATUS 1") == ["1 stale ok shows=14 wants=19"]
+    expect untimed("STATUS 1") == ["1 stale ok shows=14 wants=19"]
   })
 }
 
@@ -1086,10 +1087,10 @@ test "KEY gets the first refusal that fits, and an earlier key's count carries o
 
     status = command("STATUS 1")
     expect command("KEY 1 {key}") == "OK" and command("STATUS 1") == status
-    expect listed("LIST") == ["1 current ok shows=19 wants=19"]
+    expect untimed("LIST") == ["1 current ok shows=19 wants=19"]
 
     run_all(["KEY 1 {other_key}", "KEY 1 {key}"])
-    expect transmit(1, recording).is_empty() and listed("STALE") == ["1 stale silent wants=19"]
+    expect transmit(1, recording).is_empty() and untimed("STALE") == ["1 stale silent wants=19"]
     expect wake(edit device) == ["sleep 60"] and device.waking == 21 and listed("STALE").is_empty()
   })
 }
@@ -1167,7 +1168,7 @@ test "a WAKE under the old key that races with KEY never leaves the label off th
     scenarios.close("staff")
 
     expect reply == "OK" and (orders.is_empty() or orders == ["sleep 60"])
-    expect listed("STALE") == ["1 stale silent wants=10"] and wake(edit device).is_empty()
+    expect untimed("STALE") == ["1 stale silent wants=10"] and wake(edit device).is_empty()
   })
 }
 
@@ -1181,14 +1182,14 @@ test "STATUS gives the regular price while a running offer hides it, and at no o
     (on_offer, promo) = ("1 current ok shows=14 wants=14", "promo=week price=14")
     expect untimed("STATUS 1") == [on_offer, "regular=99", "next=21", promo]
     starts = time.parse(listed("STATUS 1")[1].trim_prefix("regular=99 starts=")) else panic("none")
-    expect t <= starts < t + 200ms and listed("LIST") == [on_offer]
+    expect t <= starts < t + 200ms and untimed("LIST") == [on_offer]
 
     skip_to(t + 10s)
     expect untimed("STATUS 1") == [on_offer, "regular=21", promo]
     expect listed("STATUS 1")[1] == "regular=21 starts={t + 10s}"
 
     behind = "1 stale ok shows=14 wants=21"
-    expect command("DROP week") == "OK" and listed("STATUS 1") == [behind]
+    expect command("DROP week") == "OK" and untimed("STATUS 1") == [behind]
     launch("later", t + 1h, t + 2h, [1], 12)
     expect untimed("STATUS 1") == [behind, "promo=later price=12"]
   })
@@ -1212,21 +1213,21 @@ test "after a fast clock, STALE lists the labels whose prices it changed" {
 
     (one, two) = ("1 early ok shows=21 wants=21", "2 early ok shows=19 wants=19")
     for _ in 0..2 {
-      expect listed("STALE") == ["5 stale silent wants=19", one, two, "4 unpriced silent"]
-      expect listed("LIST")[..3] == [one, two, "3 current ok shows=19 wants=19"]
-      expect listed("STATUS 1") == [one] and (price_since(1), price_since(2)) == (t + 20h, t + 2h)
+      expect untimed("STALE") == ["5 stale silent wants=19", one, two, "4 unpriced silent"]
+      expect untimed("LIST")[..3] == [one, two, "3 current ok shows=19 wants=19"]
+      expect untimed("STATUS 1") == [one] and (price_since(1), price_since(2)) == (t + 20h, t + 2h)
       start([])
     }
 
     set_price(1, 19)
-    expect listed("STATUS 1") == ["1 stale ok shows=21 wants=19"]
+    expect untimed("STATUS 1") == ["1 stale ok shows=21 wants=19"]
     confirm(edit devices[0], 19)
-    expect listed("STATUS 1") == ["1 current ok shows=19 wants=19"]
+    expect untimed("STATUS 1") == ["1 current ok shows=19 wants=19"]
 
     skip_to(t + 2h - 61s)
-    expect listed("STATUS 2") == ["2 early silent shows=19 wants=19"]
+    expect untimed("STATUS 2") == ["2 early silent shows=19 wants=19"]
     skip_to(t + 2h - 60s)
-    expect listed("STATUS 2") == ["2 current silent shows=19 wants=19"]
+    expect untimed("STATUS 2") == ["2 current silent shows=19 wants=19"]
   })
 }
 
@@ -1239,11 +1240,11 @@ test "an offer that a fast clock started is early, until its promotion is droppe
     wait(3s)
     skip_to(t + 5s)
     confirm(edit device, 14)
-    expect listed("STALE") == ["1 early ok shows=14 wants=14"] and price_since(1) == t + 1h
+    expect untimed("STALE") == ["1 early ok shows=14 wants=14"] and price_since(1) == t + 1h
     expect untimed("PROMOS") == ["x running labels=1"]
 
     expect command("DROP x") == "OK"
-    expect listed("STALE") == ["1 stale ok shows=14 wants=19"] and price_since(1) <= server_time()
+    expect untimed("STALE") == ["1 stale ok shows=14 wants=19"] and price_since(1) <= server_time()
     confirm(edit device, 19)
     expect listed("STALE").is_empty()
   })
@@ -1349,8 +1350,10 @@ test "with data that fills the memory, a command works or gets `full`, and no pr
 
 // ## Secrets
 
-// Returns all that the staff are told, and the log, in a shop whose label has this key. Times are
-// left out, since the simulated network's delays differ from run to run.
+// These times depend on the simulated network's delays.
+fn varies_by_run(field: Str) -> Bool { field.cut('=').0 is "since" | "heard" }
+
+// Returns all else that the staff are told, and the log, in a shop whose label has this key.
 fn seen_with_key(secret: Str) -> List<Text> {
   var seen = List<Text>()
   with_server(() => {
@@ -1380,7 +1383,9 @@ fn seen_with_key(secret: Str) -> List<Text> {
       "STATUS 1",
       "ADD 1 296 128 {secret}",
     ] {
-      seen.extend(command(line).words().filter(word => not is_time(word)).map(word => "{word}"))
+      seen.extend(
+        command(line).words().filter(word => not varies_by_run(word)).map(word => "{word}")
+      )
       seen.extend(wake(edit forger))
       _ = wake(edit device)
     }
@@ -1450,7 +1455,7 @@ test "when two people set a price as the label wakes, it ends with the one that'
 
     expect download(edit device) == "show patch" and wake(edit device) == ["sleep 60"]
     winner = [12, 13].first_where(price => device.screen == pixels(price)) else panic("neither won")
-    expect listed("LIST") == ["1 current ok shows={winner} wants={winner}"]
+    expect untimed("LIST") == ["1 current ok shows={winner} wants={winner}"]
   })
 }
 
@@ -1464,7 +1469,7 @@ test "a WAKE that races with a change of key is never credited to the new label"
     scenarios.close("staff")
 
     expect replies == "OK\nOK\nOK" and (orders.is_empty() or orders == ["sleep 60"])
-    expect listed("STALE") == ["1 stale silent wants=10"]
+    expect untimed("STALE") == ["1 stale silent wants=10"]
     expect wake(edit device).is_empty()
   })
 }
@@ -1488,7 +1493,7 @@ test "whatever fails, a label shows a whole price, and one that was accepted rea
     for _ in 0..3 { _ = wake(edit device) }
     price = if must_be_kept or device.screen != pixels(10) { 11 } else { 10 }
     expect device.screen == pixels(price)
-    expect listed("LIST") == ["1 current ok shows={price} wants={price}"]
+    expect untimed("LIST") == ["1 current ok shows={price} wants={price}"]
   })
 }
 
@@ -1502,9 +1507,9 @@ test "of two overlapping drafts that are launched together as a price is set, ju
 
     winner = if replies[0] == "OK" { 11 } else { 12 }
     expect replies[..2].sorted() == ["ERR overlap 1", "OK"] and replies[2] == "OK"
-    expect listed("LIST") == [1, 2].map(id => "{id} stale silent wants={winner}")
+    expect untimed("LIST") == [1, 2].map(id => "{id} stale silent wants={winner}")
     skip_to(t + 1h)
-    expect listed("LIST") == ["1 stale silent wants=13", "2 stale silent wants=10"]
+    expect untimed("LIST") == ["1 stale silent wants=13", "2 stale silent wants=10"]
   })
 }
 
@@ -1531,7 +1536,7 @@ test "whatever fails, a launch, a drop or an end takes effect on all of its labe
     found = untimed("PROMOS").join("\n")
     expect found == after or (found == before and not must_be_done)
     price = if found.contains("running") { 11 } else { 10 }
-    expect listed("LIST") == [1, 2, 3].map(id => "{id} stale silent wants={price}")
+    expect untimed("LIST") == [1, 2, 3].map(id => "{id} stale silent wants={price}")
   })
 }
 
@@ -1547,9 +1552,9 @@ test "when an end is moved as the next draft is launched and a price is set, the
     winner = if replies[0] == "OK" { 11 } else { 12 }
     expect replies[..2].sorted() == ["ERR overlap 1", "OK"] and replies[2] == "OK"
     skip_to(t + 1h)
-    expect listed("LIST") == [1, 2].map(id => "{id} stale silent wants={winner}")
+    expect untimed("LIST") == [1, 2].map(id => "{id} stale silent wants={winner}")
     skip_to(t + 2h)
-    expect listed("LIST") == ["1 stale silent wants=13", "2 stale silent wants=10"]
+    expect untimed("LIST") == ["1 stale silent wants=13", "2 stale silent wants=10"]
   })
 }
 
@@ -1568,6 +1573,6 @@ test "whatever fails, an end moves for all of its labels or for none" {
     }
 
     skip_to(ends)
-    expect listed("LIST") == [1, 2, 3].map(id => "{id} stale silent wants=10")
+    expect untimed("LIST") == [1, 2, 3].map(id => "{id} stale silent wants=10")
   })
 }

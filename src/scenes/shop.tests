@@ -68,18 +68,20 @@ pub fn launch(name: Str, starts: Moment, ends: Moment, ids: [u32], price: Int) {
 
 // ## Listings
 
-pub fn is_time(field: Str) -> Bool { field.starts_with("since=") or field.starts_with("heard=") }
-
-// Returns the lines of a listing, without their times.
+// Returns the lines of a listing, just as they were sent.
 pub fn listed(line: Str) -> List<Text> {
   reply = command(line)
   lines = reply.lines()
   expect lines[0] == "OK {lines.size - 1}"
-  lines[1..].map(it => it.split(' ').filter(field => not is_time(field)).join(" "))
+  lines[1..].map(it => "{it}")
 }
 
-// Returns the lines of a listing, without any times at all.
-pub fn untimed(line: Str) -> List<Text> { listed(line).map(it => "{it.cut_text(" starts=").0}") }
+// Returns the lines of a listing, without any of their times.
+pub fn untimed(line: Str) -> List<Text> {
+  listed(line).map(it => it.split(' ').filter(field => not is_time(field)).join(" "))
+}
+
+fn is_time(field: Str) -> Bool { field.cut('=').0 is "since" | "heard" | "starts" | "ends" }
 
 pub fn price_since(id: u32) -> Moment {
   status = command("STATUS {id}")
