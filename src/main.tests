@@ -11,9 +11,9 @@ import server/scenarios {
 }
 import ./firmware { Device }
 import ./scenes/shop {
-  command, confirm, download, draft, held_picture, key, launch, listed, offer, other_key, pixels,
-  price_since, run_all, running_week, send, server_time, set_price, settle, showing, skip_to,
-  skip_to_hour, token, transmit, untimed, upload, wake, wake_numbered,
+  add_priced, add_unpriced, command, confirm, download, draft, held_picture, key, launch, listed,
+  offer, other_key, pixels, price_since, run_all, running_week, send, server_time, set_price,
+  settle, showing, skip_to, skip_to_hour, token, transmit, untimed, upload, wake, wake_numbered,
 }
 
 with scenarios
@@ -209,7 +209,7 @@ test "a label that has lost its picture gets a full image" {
 test "a label that holds most of a full image finishes it, though its picture becomes known" {
   with_server(() => {
     var device = Device { screen: pixels(10) }
-    expect command("ADD 1 296 128 {key}") == "OK"
+    add_unpriced([1])
     expect command("SET 1 60 {upload(60)} {server_time() + 2m}") == "OK"
     for _ in 0..6 { expect wake(edit device).size == 8 }
 
@@ -223,8 +223,7 @@ test "a label that holds most of a full image finishes it, though its picture be
 
 test "a label that was added with the wrong size gets no picture" {
   with_server(() => {
-    expect command("ADD 1 296 128 {key}") == "OK"
-    set_price(1, 10)
+    add_priced([1], 10)
     var device = Device { width: 128, height: 296 }
     expect wake(edit device) == ["sleep 60"]
     expect untimed("STALE") == ["1 stale wrong_size wants=10"]
@@ -299,7 +298,7 @@ test "a label that's added again is on the stale list until it confirms a new pr
   with_server(() => {
     var device = showing(10, id: 17)
     expect command("REMOVE 17") == "OK"
-    expect command("ADD 17 296 128 {key}") == "OK"
+    add_unpriced([17])
     expect untimed("STALE") == ["17 unpriced silent"]
     expect wake(edit device) == ["sleep 60"] and device.screen == pixels(10)
     expect untimed("STALE") == ["17 unpriced ok"]
@@ -332,29 +331,31 @@ test "an old WAKE can't take a label that's added again off the stale list" {
   })
 }
 
-test "FORGET is unknown, and a recorded WAKE isn't believed under the same key or a new one" {
+test "a recorded WAKE isn't believed once its label is added again, with its key or a new one" {
   with_server(() => {
-    var device = showing(10, id: 17)
+    var device = showing(10)
     recording = device.wake()
-    expect transmit(17, recording).size == 1
-    set_price(17, 20)
+    expect transmit(1, recording).size == 1
+    set_price(1, 20)
     expect download(edit device) == "show patch" and wake(edit device) == ["sleep 60"]
 
-    status = command("STATUS 17")
-    expect command("FORGET 17") == "ERR unknown" and command("STATUS 17") == status
-    expect command("REMOVE 17") == "OK"
-    expect command("ADD 17 296 128 {key}") == "OK"
-    set_price(17, 10)
-    expect transmit(17, recording).is_empty()
-    expect untimed("STALE") == ["17 stale silent wants=10"]
+    add_again(10)
+    expect transmit(1, recording).is_empty()
+    expect untimed("STALE") == ["1 stale silent wants=10"]
     expect download(edit device) == "show image" and device.screen == pixels(10)
 
-    expect command("REMOVE 17") == "OK"
-    expect command("ADD 17 296 128 {other_key}") == "OK"
-    set_price(17, 10)
+    add_again(10, other_key)
     device.start_again(other_key)
     expect wake(edit device) == ["sleep 60"] and device.waking == 1
-    expect transmit(17, recording).is_empty()
+    expect transmit(1, recording).is_empty()
+  })
+}
+
+test "FORGET, which once dropped a label's count, is unknown and changes nothing" {
+  with_server(() => {
+    _ = showing(10)
+    status = command("STATUS 1")
+    expect command("FORGET 1") == "ERR unknown" and command("STATUS 1") == status
   })
 }
 
@@ -519,7 +520,7 @@ test "a label with the right picture is stale if it's the wrong size, but not fo
 
 test "unpriced labels come after the stale ones, with the lowest id first" {
   with_server(() => {
-    for id in [9, 3, 5, 7] { expect command("ADD {id} 296 128 {key}") == "OK" }
+    add_unpriced([9, 3, 5, 7])
     set_price(7, 10)
     wait(1s)
     set_price(5, 10)
@@ -537,7 +538,7 @@ test "unpriced labels come after the stale ones, with the lowest id first" {
 test "a label whose only price is upcoming is unpriced, and then stale until it confirms it" {
   with_server(() => {
     var device = Device { id: 4, room: 17 }
-    expect command("ADD 4 296 128 {key}") == "OK"
+    add_unpriced([4])
     expect command("SET 4 10 {upload(10)} {server_time() + 5s}") == "OK"
     expect download(edit device).starts_with("sleep") and device.pieces.size == 50
     expect untimed("STALE") == ["4 unpriced ok"]
@@ -552,12 +553,12 @@ test "a spare label comes off the stale list once it's blank, or removed" {
   with_server(() => {
     var device = Device { id: 6 }
     white = List.filled(37 * 128, u8(0))
-    expect command("ADD 6 296 128 {key}") == "OK"
+    add_unpriced([6])
     expect command("SET 6 spare {codec.base64(concat(["P4 296 128\n", white]))}") == "OK"
     expect download(edit device) == "show image" and device.screen == white
     expect wake(edit device) == ["sleep 60"] and listed("STALE").is_empty()
 
-    expect command("ADD 8 296 128 {key}") == "OK"
+    add_unpriced([8])
     expect command("REMOVE 8") == "OK"
     expect listed("STALE").is_empty()
     expect untimed("LIST") == ["6 current ok shows=spare wants=spare"]
@@ -663,7 +664,7 @@ test "a promotion ends by itself, even after a full disk, and the clock can't br
 test "an offer needs a draft, a label and a picture of its size, and goes with DROP or REMOVE" {
   with_server(() => {
     t = server_time()
-    run_all([1, 2, 3].map(id => "ADD {id} 296 128 {key}"))
+    add_unpriced([1, 2, 3])
     run_all(["x", "y"].map(name => "PROMO {name} {t + 100s} {t + 200s}"))
     for line in [offer("z", 1, 49), offer("x", 9, 49), "DROP x 1", "DROP x 9", "DROP z 1"] {
       expect command(line) == "ERR missing"
@@ -689,7 +690,7 @@ test "an offer needs a draft, a label and a picture of its size, and goes with D
 
 test "a launch names the lowest label that's unpriced or overlaps, and then changes nothing" {
   with_server(() => {
-    run_all([1, 2, 3, 256].map(id => "ADD {id} 296 128 {key}"))
+    add_unpriced([1, 2, 3, 256])
     for id in [u32(1), 3] { set_price(id, 99) }
     t = server_time()
     expect command("SET 2 99 {upload(99)} {t + 50s}") == "OK"
@@ -892,7 +893,8 @@ test "READY lists labels by id, whatever order their offers came in" {
     ids: List<u32> = [256, 4_294_967_295, 9, 0, 10]
     t = server_time()
     expect command("READY x") == "ERR missing"
-    run_all(ids.map(id => "ADD {id} 296 128 {key}") + draft("x", t, t + 1h, ids, 14))
+    add_unpriced(ids)
+    run_all(draft("x", t, t + 1h, ids, 14))
     expect listed("READY x") == ids.sorted().map(id => "{id} 14 waiting silent")
   })
 }
@@ -1029,7 +1031,7 @@ test "a moved end survives a power failure, though the old one passes while the 
 
 test "an end can't run into another launched promotion on one of its labels" {
   with_server(() => {
-    run_all([1, 2, 3, 256].flat_map(id => ["ADD {id} 296 128 {key}", "SET {id} 19 {upload(19)}"]))
+    add_priced([1, 2, 3, 256], 19)
     t = server_time()
     launch("a", t + each(0s, 1m), t + 1h, [256, 2, 1], 14)
     launch("b", t + 2h, t + 3h, [256], 13)
@@ -1157,18 +1159,28 @@ test "whatever fails as a key is changed, no price or offer is lost, and no old 
   })
 }
 
-test "a WAKE under the old key that races with KEY never leaves the label off the stale list" {
-  with_server(() => {
-    var device = showing(10)
-    expect send("staff", "AUTH {token}") == "OK"
-    (orders, reply) = simulate(
-      only: [],
-      () => tasks.all(() => wake(edit device), () => send("staff", "KEY 1 {other_key}")),
-    )
-    scenarios.close("staff")
+// Wakes a label under its old key, just as these commands give it another. Whichever comes first,
+// that WAKE says nothing about the label under its new key.
+fn race_with_a_wake(lines: [Text]) {
+  var device = showing(10)
+  expect send("staff", "AUTH {token}") == "OK"
+  (orders, replies) = simulate(
+    only: [],
+    () => tasks.all(() => wake(edit device), () => send("staff", lines.join("\n"))),
+  )
+  scenarios.close("staff")
 
-    expect reply == "OK" and (orders.is_empty() or orders == ["sleep 60"])
-    expect untimed("STALE") == ["1 stale silent wants=10"] and wake(edit device).is_empty()
+  expect replies.lines() == lines.map(_ => "OK") and (orders.is_empty() or orders == ["sleep 60"])
+  expect untimed("STALE") == ["1 stale silent wants=10"] and wake(edit device).is_empty()
+}
+
+test "a WAKE that races with KEY never leaves the label off the stale list" {
+  with_server(() => race_with_a_wake(["KEY 1 {other_key}"]))
+}
+
+test "a WAKE that races with REMOVE, and ADD with a new key, isn't credited to the new label" {
+  with_server(() => {
+    race_with_a_wake(["REMOVE 1", "ADD 1 296 128 {other_key}", "SET 1 10 {upload(10)}"])
   })
 }
 
@@ -1200,7 +1212,8 @@ test "STATUS gives the regular price while a running offer hides it, and at no o
 test "after a fast clock, STALE lists the labels whose prices it changed" {
   with_server(() => {
     var devices = [u32(1), 2, 3].map(id => showing(19, id))
-    run_all(["ADD 4 296 128 {key}", "ADD 5 296 128 {key}", "SET 5 19 {upload(19)}"])
+    add_unpriced([4])
+    add_priced([5], 19)
     t = server_time()
     expect command("SET 1 21 {upload(21)} {t + 20h}") == "OK"
     launch("x", t + 1h, t + 2h, [2], 14)
@@ -1459,21 +1472,6 @@ test "when two people set a price as the label wakes, it ends with the one that'
   })
 }
 
-test "a WAKE that races with a change of key is never credited to the new label" {
-  with_server(() => {
-    var device = showing(10)
-    expect send("staff", "AUTH {token}") == "OK"
-    lines = "REMOVE 1\nADD 1 296 128 {other_key}\nSET 1 10 {upload(10)}"
-    (orders, replies) =
-      simulate(only: [], () => tasks.all(() => wake(edit device), () => send("staff", lines)))
-    scenarios.close("staff")
-
-    expect replies == "OK\nOK\nOK" and (orders.is_empty() or orders == ["sleep 60"])
-    expect untimed("STALE") == ["1 stale silent wants=10"]
-    expect wake(edit device).is_empty()
-  })
-}
-
 // This runs many times, with a crash, a power loss or a bad disk at each step of `simulate`.
 test "whatever fails, a label shows a whole price, and one that was accepted reaches it" {
   with_server(() => {
@@ -1499,7 +1497,7 @@ test "whatever fails, a label shows a whole price, and one that was accepted rea
 
 test "of two overlapping drafts that are launched together as a price is set, just one runs" {
   with_server(() => {
-    run_all([1, 2].flat_map(id => ["ADD {id} 296 128 {key}", "SET {id} 10 {upload(10)}"]))
+    add_priced([1, 2], 10)
     t = server_time()
     run_all(draft("11", t, t + 1h, [1, 2], 11) + draft("12", t, t + 1h, [1, 2], 12))
     lines: List<Text> = ["LAUNCH 11", "LAUNCH 12", "SET 1 13 {upload(13)}"]
@@ -1515,7 +1513,7 @@ test "of two overlapping drafts that are launched together as a price is set, ju
 
 test "whatever fails, a launch, a drop or an end takes effect on all of its labels or on none" {
   with_server(() => {
-    run_all([1, 2, 3].flat_map(id => ["ADD {id} 296 128 {key}", "SET {id} 10 {upload(10)}"]))
+    add_priced([1, 2, 3], 10)
     t = server_time()
     run_all(draft("x", t, t + 24h, [1, 2, 3], 11))
     step = each("LAUNCH x", "DROP x", "end")
@@ -1542,7 +1540,7 @@ test "whatever fails, a launch, a drop or an end takes effect on all of its labe
 
 test "when an end is moved as the next draft is launched and a price is set, they never overlap" {
   with_server(() => {
-    run_all([1, 2].flat_map(id => ["ADD {id} 296 128 {key}", "SET {id} 10 {upload(10)}"]))
+    add_priced([1, 2], 10)
     t = server_time()
     launch("a", t, t + 1h, [1, 2], 11)
     run_all(draft("b", t + 1h, t + 2h, [1, 2], 12))
@@ -1560,7 +1558,7 @@ test "when an end is moved as the next draft is launched and a price is set, the
 
 test "whatever fails, an end moves for all of its labels or for none" {
   with_server(() => {
-    run_all([1, 2, 3].flat_map(id => ["ADD {id} 296 128 {key}", "SET {id} 10 {upload(10)}"]))
+    add_priced([1, 2, 3], 10)
     t = server_time()
     (before, after) = (t + 24h, t + each(12h, 48h))
     launch("x", t, before, [1, 2, 3], 11)

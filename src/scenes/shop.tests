@@ -146,6 +146,13 @@ pub fn held_picture(device: Device) -> List<u8> {
 
 // ## Places to start from
 
+pub fn add_unpriced(ids: [u32]) { run_all(ids.map(id => "ADD {id} 296 128 {key}")) }
+
+// Adds labels with a price that they have yet to collect.
+pub fn add_priced(ids: [u32], price: Int) {
+  run_all(ids.flat_map(id => ["ADD {id} 296 128 {key}", "SET {id} {price} {upload(price)}"]))
+}
+
 // Adds a label, and has it show and confirm a price.
 pub fn showing(price: Int, id: u32 = 1) -> Device {
   expect command("ADD {id} 296 128 {key}") == "OK"
