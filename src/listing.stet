@@ -5,7 +5,7 @@ import ./promotion { Phase, Promotion, PromotionName }
 import ./rejection { Rejection }
 import ./schedule { Price }
 import ./state { State, price_is_due }
-import ./timeline { Offers }
+import ./timeline { LaunchedOffers }
 
 const silent_after = 10m  // A label should have woken ten times by then.
 const early_beyond = 60s  // A clock is often put back by less.
@@ -17,7 +17,7 @@ type Stage = waiting | loaded | showing
 pub data Entry { id: LabelId, label: Label, current: Price? }
 
 // A price starts on time even if its label never wakes, so the saved schedule may be behind.
-fn entry(id: LabelId, take label: Label, offers: Offers, now: Moment) -> Entry {
+fn entry(id: LabelId, take label: Label, offers: LaunchedOffers, now: Moment) -> Entry {
   claim result.id == id
     and result.label.is_stale(result.current) == (old label).is_stale_for(result.current)
   claim result.current == offers.price_at((old label).schedule, now)
@@ -32,7 +32,7 @@ pub fn all_labels(state: State, now: Moment) -> List<Entry> {
   claim every listed in result {
     state.labels.row(listed.id) is some(saved)
       and listed.label.is_stale(listed.current) == saved.is_stale_for(listed.current)
-      and listed.current == state.offers_for(listed.id).price_at(saved.schedule, now)
+      and listed.current == state.launched_offers(listed.id).price_at(saved.schedule, now)
   }
 
   claim every listed in result {
@@ -42,7 +42,7 @@ pub fn all_labels(state: State, now: Moment) -> List<Entry> {
   // A listing holds just one copy of each label, since that's all that memory is kept free for.
   var entries = List<Entry>()
   for (id, label) in take state.labels.all().to_list() {
-    entries.push(entry(id, label, state.offers_for(id), now))
+    entries.push(entry(id, label, state.launched_offers(id), now))
     proof price_is_due(state, id, now)
   }
 
@@ -56,7 +56,7 @@ pub fn stale_labels(state: State, now: Moment) -> List<Entry> {
   claim every id: LabelId {
     result.any(listed => listed.id == id)
       == (state.labels.row(id) is some(saved)
-        and match state.offers_for(id).price_at(saved.schedule, now) {
+        and match state.launched_offers(id).price_at(saved.schedule, now) {
           some(price) => saved.is_stale_for(price) or price.starts > now + 60s
           none => true
         })
@@ -66,7 +66,7 @@ pub fn stale_labels(state: State, now: Moment) -> List<Entry> {
   // picture, and it hasn't since been told to show another.
   claim every id: LabelId {
     if state.labels.row(id) is some(saved) and not result.any(listed => listed.id == id) {
-      state.offers_for(id).price_at(saved.schedule, now) is some(price)
+      state.launched_offers(id).price_at(saved.schedule, now) is some(price)
         and state.is_due(id, price.picture, now)
         and saved.last_waking?.report.showing == price.picture
         and (saved.told is none or saved.told?.picture == price.picture)
@@ -76,7 +76,7 @@ pub fn stale_labels(state: State, now: Moment) -> List<Entry> {
   // **A fast clock.** No label is left off if its price is from over a minute in the future.
   claim every id: LabelId {
     if state.labels.row(id) is some(saved) and not result.any(listed => listed.id == id) {
-      state.offers_for(id).price_at(saved.schedule, now) is some(price)
+      state.launched_offers(id).price_at(saved.schedule, now) is some(price)
         and price.starts - now <= 60s
     }
   }
@@ -103,10 +103,10 @@ pub fn format(entries: [Entry], now: Moment) -> Text { reply(entries.map(it => i
 // Describes one label, then its regular prices but for a current one, and then its launched
 // promotions.
 pub fn status(state: State, id: LabelId, now: Moment) -> Text {
-  describe(id, state.label(id), state.offers_for(id), now)
+  describe(id, state.label(id), state.launched_offers(id), now)
 }
 
-fn describe(id: LabelId, take label: Label, offers: Offers, now: Moment) -> Text {
+fn describe(id: LabelId, take label: Label, offers: LaunchedOffers, now: Moment) -> Text {
   found = entry(id, label, offers, now)
   is_on_offer = offers.bookings.any(it => it.price_at(now) is not none)
   hidden: List<Text> = match found.label.schedule.current {
@@ -206,7 +206,7 @@ pub proof fn line_hides_the_key(
   id: LabelId,
   one: Label,
   other: Label,
-  offers: Offers,
+  offers: LaunchedOffers,
   now: Moment,
 ) {
   require one.differs_only_in_key(other)
@@ -221,7 +221,7 @@ pub proof fn status_hides_the_key(one: State, other: State, id: LabelId, now: Mo
     (first, second) => first is none and second is none
   }
 
-  require one.offers_for(id) == other.offers_for(id)
+  require one.launched_offers(id) == other.launched_offers(id)
 
   claim status_outcome(one, id, now) == status_outcome(other, id, now)
 }

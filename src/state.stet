@@ -13,7 +13,7 @@ import ./promotion { Booking, Offer, Promotion, PromotionName }
 import ./rejection { Fault, LabelAtFault, Rejection }
 import ./report { Report }
 import ./schedule { Price, PriceName, Schedule }
-import ./timeline { Offers, Timeline }
+import ./timeline { LaunchedOffers, Timeline }
 import ./transfer { Transfer }
 
 const max_labels = 50_000
@@ -26,7 +26,8 @@ pub type State {
   // Without it, an old WAKE would be believed once the label had that key again.
   counts: store.Table<(LabelId, Fingerprint), u32> = store.Table(),
   pub readonly promotions: store.Table<PromotionName, Promotion> = store.Table(),
-  // These are apart from the labels too, so a promotion never writes a regular price's row.
+  // Every offer, even in a draft. These are apart from the labels too, so a promotion never writes
+  // a regular price's row.
   pub readonly offers: store.Table<(LabelId, PromotionName), Offer, store.InMemory, OfferIndexes> =
     store.Table(),
   // When each label last went back to its regular price, after an offer that's now gone.

@@ -11,10 +11,10 @@ pub type Timeline { pub readonly current: Price?, pub readonly upcoming: List<Pr
     @upcoming[earlier].starts <= @upcoming[later].starts
   }
 
-// One label's launched offers. `resumed` is when the last one that's gone stopped running.
-pub data Offers { bookings: List<Booking>, resumed: Moment? }
+// One label's offers, less its drafts. `resumed` is when the last one that's gone stopped running.
+pub data LaunchedOffers { bookings: List<Booking>, resumed: Moment? }
 
-pub fn Offers.price_at(self, regular: Schedule, moment: Moment) -> Price? {
+pub fn LaunchedOffers.price_at(self, regular: Schedule, moment: Moment) -> Price? {
   claim if @bookings.any(it => it.promotion.runs_at(moment)) {
     @bookings.any(it => it.promotion.runs_at(moment) and it.offer.picture == result?.picture)
   } else {
@@ -29,7 +29,7 @@ pub fn Offers.price_at(self, regular: Schedule, moment: Moment) -> Price? {
   price
 }
 
-pub fn Offers.timeline(self, regular: Schedule, now: Moment) -> Timeline {
+pub fn LaunchedOffers.timeline(self, regular: Schedule, now: Moment) -> Timeline {
   claim result.current == @price_at(regular, now)
 
   // A price is only upcoming if it will be current, so one that's wholly hidden is never sent.
@@ -66,7 +66,7 @@ pub fn Offers.timeline(self, regular: Schedule, now: Moment) -> Timeline {
 }
 
 // The moments at which the price may change.
-fn Offers.changes(self, regular: Schedule) -> List<Moment> {
+fn LaunchedOffers.changes(self, regular: Schedule) -> List<Moment> {
   regular.upcoming.map(price => price.starts)
     + @bookings.map(it => it.promotion.starts)
     + @bookings.map(it => it.promotion.ends)

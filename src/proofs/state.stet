@@ -4,7 +4,7 @@ part of state
 // one.
 pub proof fn price_is_due(state: State, id: LabelId, moment: Moment) {
   claim if state.labels.row(id) is some(owner)
-      and state.offers_for(id).price_at(owner.schedule, moment) is some(price) {
+      and state.launched_offers(id).price_at(owner.schedule, moment) is some(price) {
     state.is_due(id, price.picture, moment)
   }
 }

@@ -1,7 +1,12 @@
 part of timeline
 
 // A price lasts until the next of the moments at which it may change.
-proof fn lasts_between_changes(offers: Offers, regular: Schedule, from: Moment, to: Moment) {
+proof fn lasts_between_changes(
+  offers: LaunchedOffers,
+  regular: Schedule,
+  from: Moment,
+  to: Moment,
+) {
   require from <= to, every change in offers.changes(regular) { change <= from or change > to }
 
   claim offers.price_at(regular, from)?.picture == offers.price_at(regular, to)?.picture

@@ -87,7 +87,7 @@ pub fn State.change_key(edit self, id: LabelId, key: RadioKey) {
   @counts.put((id, picture.fingerprint_of(before.key)), before.count())
   var label = Label(before.panel, key, @counts.get((id, picture.fingerprint_of(key))) else 0)
   label.schedule = before.schedule
-  @save(id, label)
+  @save_label(id, label)
 }
 
 // If `starts` is none, the price starts now.
@@ -135,7 +135,7 @@ pub fn State.set_price(
   }
 
   @pictures.put((id, fingerprint), wanted)
-  @save(id, label)
+  @save_label(id, label)
 }
 
 pub fn State.cancel_upcoming(edit self, id: LabelId, now: Moment) {
@@ -151,5 +151,5 @@ pub fn State.cancel_upcoming(edit self, id: LabelId, now: Moment) {
 
   var label = @label(id)
   label.schedule.cancel_upcoming(now)
-  @save(id, label)
+  @save_label(id, label)
 }

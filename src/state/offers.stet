@@ -45,13 +45,13 @@ pub fn State.promotion(self, name: PromotionName) -> Promotion {
   @promotions.get(name) else fail Rejection.missing
 }
 
-pub fn State.offers_for(self, id: LabelId) -> Offers {
-  Offers { bookings: @bookings(id), resumed: @resumed.get(id) }
+pub fn State.launched_offers(self, id: LabelId) -> LaunchedOffers {
+  LaunchedOffers { bookings: @bookings(id), resumed: @resumed.get(id) }
 }
 
 // The prices that a label has to show, given its regular ones.
 fn State.timeline(self, id: LabelId, regular: Schedule, now: Moment) -> Timeline {
-  claim result == @offers_for(id).timeline(regular, now)
+  claim result == @launched_offers(id).timeline(regular, now)
   spec is_saved = @labels.row(id) is some(owner) and owner.schedule == regular
   claim if is_saved and result.current is some(price) { @is_due(id, price.picture, now) } by {
     price_is_due(self, id, now)
@@ -61,7 +61,7 @@ fn State.timeline(self, id: LabelId, regular: Schedule, now: Moment) -> Timeline
     if is_saved { @is_due(id, price.picture, price.starts) }
   }
 
-  @offers_for(id).timeline(regular, now)
+  @launched_offers(id).timeline(regular, now)
 }
 
 fn State.bookings(self, id: LabelId) -> List<Booking> {

@@ -18,7 +18,7 @@ fn State.picture_of(self, id: LabelId, name: Fingerprint) -> Picture {
 }
 
 // Saves a label, and drops the pictures that it no longer needs.
-fn State.save(edit self, id: LabelId, take label: Label) {
+fn State.save_label(edit self, id: LabelId, take label: Label) {
   claim @labels.row(id) == old label and @differs_only_for(old self, id)
   claim every name: Fingerprint {
     @pictures.row((id, name))

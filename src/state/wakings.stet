@@ -117,7 +117,7 @@ pub fn State.answer(
     if @is_valid() and label.needs(name) { @pictures.has((id, name)) }
   }
 
-  @save(id, label)
+  @save_label(id, label)
   order
 }
 
