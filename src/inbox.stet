@@ -75,7 +75,7 @@ fn Inbox.admit(edit self, sender: net.Peer, bytes: [u8]) {
   wake = packets.parse_wake(bytes) else return
   label = database.state().labels.get(wake.label) else return
   report = wake.report(label.key) else return
-  if report.waking <= label.count() { return }
+  if label.is_outdated(report) { return }
 
   // A time that a fast clock gave mustn't keep a label at the back.
   var last_heard = label.last_waking?.at else Moment.epoch()

@@ -35,8 +35,19 @@ pub fn Label.new(panel: Panel, key: RadioKey, earlier_count: u32) -> Label {
   Label { panel, key, earlier_count }
 }
 
-// The number of the last waking that was heard.
+// The number of the last waking that was answered under its key.
+pub spec fn Label.last_answered(self) -> u32 { @last_waking?.report.waking else @earlier_count }
+
+pub spec fn Label.is_news(self, report: Report) -> Bool { report.waking > @last_answered() }
+
 pub fn Label.count(self) -> u32 { @last_waking?.report.waking else @earlier_count }
+
+// Whether the report is late or repeated, so that it may no longer be true.
+pub fn Label.is_outdated(self, report: Report) -> Bool {
+  claim result == not @is_news(report)
+
+  report.waking <= @count()
+}
 
 pub spec fn Label.differs_only_in_schedule(self, before: Label) -> Bool {
   self == Label { ..before, schedule: @schedule }
@@ -65,10 +76,6 @@ fn Label.recognized_prices(self, current: Price?) -> List<Price> {
   [current, @told, @confirmed].filter_map(price => price)
 }
 
-pub spec fn Label.is_news(self, report: Report) -> Bool {
-  report.waking > (@last_waking?.report.waking else @earlier_count)
-}
-
 // Whether the server can tell what's on the screen. That's the current price's picture, the one
 // that the label last confirmed, or the one that it was then told to show.
 pub spec fn Label.recognizes(self, report: Report, current: Price?) -> Bool {
@@ -94,7 +101,7 @@ pub spec fn Label.has_heard(
     and @schedule.upcoming == before.schedule.prices_after(now)
 }
 
-// Records a waking. Returns false for a late or repeated report, which may no longer be true.
+// Records a waking. Returns false if the report is outdated.
 pub fn Label.hear(edit self, report: Report, current: Price?, now: Moment) -> Bool {
   claim result == (old self).is_news(report)
   claim if result {
@@ -103,7 +110,7 @@ pub fn Label.hear(edit self, report: Report, current: Price?, now: Moment) -> Bo
     identical(self, old self)
   }
 
-  if report.waking <= @count() { return false }
+  if @is_outdated(report) { return false }
   @schedule.advance(now)
   @confirmed = @recognized_prices(current)
     .first_where(price => price.picture == report.showing and report.panel == @panel)

@@ -1,6 +1,6 @@
 // The saved tables, and the rules that every change keeps. The changes themselves are in state/.
 part state/label_changes, state/promotion_changes, state/wakings
-part state/offers, state/pictures
+part state/counts, state/offers, state/pictures
 part proofs/state
 
 import server/saved_state
@@ -23,7 +23,6 @@ pub type State {
   // These are apart from the labels, whose rows are saved again at every waking.
   pictures: store.Table<(LabelId, Fingerprint), Picture> = store.Table(),
   // Each label's count of wakings under a key that it no longer has, by that key's fingerprint.
-  // Without it, an old WAKE would be believed once the label had that key again.
   counts: store.Table<(LabelId, Fingerprint), u32> = store.Table(),
   pub readonly promotions: store.Table<PromotionName, Promotion> = store.Table(),
   // Every offer, even in a draft. These are apart from the labels too, so a promotion never writes
@@ -114,15 +113,6 @@ spec fn State.has_no_overlaps(self) -> Bool {
         and @promotions.row(other) is some(second) {
       one == other or not first.overlaps(second)
     }
-  }
-}
-
-// The number of the last waking that was answered for this id, under the key with this fingerprint.
-spec fn State.last_answered(self, id: LabelId, key: Fingerprint) -> u32 {
-  if @labels.row(id) is some(owner) and picture.fingerprint_of(owner.key) == key {
-    owner.count()
-  } else {
-    @counts.row((id, key)) else 0
   }
 }
 

@@ -11,10 +11,11 @@ pub fn State.add_label(edit self, id: LabelId, panel: Panel, key: RadioKey) {
   }
 
   claim @differs_only_for(old self, id)
+  claim @has_counts_of(old self)
 
   if @labels.has(id) { fail Rejection.exists }
   if @labels.size() >= max_labels { fail Rejection.full }
-  @labels.insert(id, Label(panel, key, @counts.get((id, picture.fingerprint_of(key))) else 0))
+  @labels.insert(id, @label_with_count(id, panel, key))
 }
 
 pub fn State.remove_label(edit self, id: LabelId) {
@@ -29,28 +30,14 @@ pub fn State.remove_label(edit self, id: LabelId) {
   }
 
   claim @differs_only_for(old self, id)
+  claim @has_counts_of(old self)
 
   label = @label(id)
   for key in @offers.all().under(id).keys() { @offers.remove(key) }
   for key in @pictures.all().under(id).keys() { @pictures.remove(key) }
-  @counts.put((id, picture.fingerprint_of(label.key)), label.count())
+  @set_count_aside(id, label)
   @resumed.remove(id)
   @labels.remove(id)
-}
-
-// **Old WAKEs.** Removing a label and adding it again doesn't change which reports are new.
-pub fn keeps_its_count(
-  edit state: State,
-  id: LabelId,
-  panel: Panel,
-  report: Report,
-) -> ProofOnly<Bool> fails nothing {
-  claim result
-
-  before = state.labels.get(id) else return proof_only(true)
-  state.remove_label(id) catch _ { return proof_only(false) }
-  state.add_label(id, panel, before.key) catch _ { return proof_only(true) }
-  proof_only(state.labels.row(id)?.is_news(report) == before.is_news(report))
 }
 
 // The label is as good as new to the radio, and has all of its prices and offers.
@@ -59,6 +46,7 @@ pub fn State.change_key(edit self, id: LabelId, key: RadioKey) {
   claim fails == (known is none)
   claim if fails or known?.key == key { identical(self, old self) }
   claim if (old self).is_valid() { @is_valid() }
+  claim @has_counts_of(old self)
 
   // **Nothing is lost.** The label keeps its size, its regular prices, its offers and its `since`.
   claim @differs_only_for(old self, id)
@@ -76,16 +64,11 @@ pub fn State.change_key(edit self, id: LabelId, key: RadioKey) {
     after.last_waking is none and after.confirmed is none and after.told is none
   }
 
-  // **Old WAKEs.** Each key's count stays where it was, so a new key's starts again.
-  claim every owner: LabelId, name: Fingerprint {
-    @last_answered(owner, name) == (old self).last_answered(owner, name)
-  }
-
   before = @label(id)
   if before.key == key { return }
 
-  @counts.put((id, picture.fingerprint_of(before.key)), before.count())
-  var label = Label(before.panel, key, @counts.get((id, picture.fingerprint_of(key))) else 0)
+  @set_count_aside(id, before)
+  var label = @label_with_count(id, before.panel, key)
   label.schedule = before.schedule
   @save_label(id, label)
 }
