@@ -2,7 +2,9 @@
 // while their labels listen, the labels take turns and the other WAKEs are dropped.
 import net
 import tasks
+import ./label { RadioKey }
 import ./packets { Wake }
+import ./report { Report }
 import ./state { database }
 
 // A label listens for a second, of which a tenth is left for the reply to travel.
@@ -19,12 +21,16 @@ const max_in_socket = (1 << 20) / packets.wake_size  // A socket's buffer is 1 M
 const max_waiting = 8192                             // No more can be begun in time.
 const batch_size = 128                               // These share their writes to the disk.
 
+// A WAKE whose tag was right for the key that its label had when it was admitted.
 pub type Datagram {
   pub readonly sender: net.Peer,
   pub readonly wake: Wake,
+  pub readonly key: RadioKey,
+  pub readonly report: Report,
   arrived_after: MonotonicTime,
   last_heard: Moment,
 }
+  claim @wake.report(@key) == @report
 
 pub fn Datagram.is_worth_beginning(self, now: MonotonicTime) -> Bool {
   now - @arrived_after <= begin_within
@@ -74,13 +80,14 @@ pub fn Inbox.fill(edit self, socket: net.Socket) -> Bool {
 fn Inbox.admit(edit self, sender: net.Peer, bytes: [u8]) {
   wake = packets.parse_wake(bytes) else return
   label = database.state().labels.get(wake.label) else return
-  report = wake.report(label.key) else return
+  key = label.key
+  report = wake.report(key) else return
   if label.is_outdated(report) { return }
 
   // A time that a fast clock gave mustn't keep a label at the back.
   var last_heard = label.last_waking?.at else Moment.epoch()
   if last_heard > Clock.now() { last_heard = Moment.epoch() }
-  @waiting.push(Datagram { sender, wake, arrived_after: @emptied_at, last_heard })
+  @waiting.push(Datagram { sender, wake, key, report, arrived_after: @emptied_at, last_heard })
 }
 
 // The labels that have gone longest without an answer come first.

@@ -47,12 +47,9 @@ fn replies_to(datagram: Datagram, quiet_hours: QuietHours) -> List<List<u8>> {
     any saved_state.Database<State>.change<Order?>(_, _) returned saved { saved == sent }
   }
 
-  wake = datagram.wake
-  key = database.state().key_of(wake.label) else return []
-  report = wake.report(key) else return []
-
+  Datagram { wake, key, report, .. } = datagram
   order = database.change(rules.no_caller(), (state, tx) => {
-    // Other changes may have held this one up, and replaced the label since its key was read.
+    // Other changes may have held this one up, or replaced the key since the tag was checked.
     if datagram.is_worth_beginning(Clock.monotonic()) and state.key_of(wake.label) == key {
       state.answer(wake.label, report, tx.now, quiet_hours)
     } else {
