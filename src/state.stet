@@ -1,5 +1,5 @@
 // The saved tables, and the rules that every change keeps. The changes themselves are in state/.
-part state/label_changes, state/promotion_changes, state/wakings
+part state/label_changes, state/promotion_changes, state/wakings, state/waking_rules
 part state/counts, state/offers, state/pictures
 part proofs/state
 

@@ -11,92 +11,25 @@ pub fn State.answer(
   now: Moment,
   quiet_hours: QuietHours,
 ) -> Order? {
-  // Just the new reports of known labels are answered. Each is recorded, along with its order.
+  // Just the new reports of known labels are answered.
   spec known = (old @labels).row(id)
-  spec prices = (old self).timeline(id, known?.schedule else Schedule(), now)
   claim (result is not none) == (known is some(before) and before.is_news(report))
   claim if result is none { identical(self, old self) }
   claim if (old self).is_valid() { @is_valid() }
   claim @differs_only_for(old self, id) and identical(@offers, old @offers)
-  claim if result is some(order) and known is some(before) {
-    @labels.row(id) is some(after)
-      and after.has_heard(before, report, prices.current, now)
-      and after.told == if order is :show(..) { prices.current } else { none }
-      and after.was_sent_no_pieces == (order is not :receive(..))
-  }
 
-  // **Old WAKEs.** An answer raises the count to the WAKE's number, so it's never answered again.
-  claim if result is not none and known is some(before) {
-    key = picture.fingerprint_of(before.key)
-    (old self).last_answered(id, key) < report.waking and @last_answered(id, key) == report.waking
-  }
-
-  // **A safe time.** A label is only told to show its current price, on a good battery.
-  claim if result is some(:show(_, _, shown, _)) {
-    prices.current?.picture == shown and report.millivolts >= 2400
-  }
-
-  // **No offer out of its time.** That's a running offer, or the regular price if it has none.
-  claim if result is some(:show(_, _, shown, _)) { (old self).is_due(id, shown, now) }
-
-  // **Whole and unmixed.** Pieces and SHOWs belong to the cheapest transfer that turns the picture
-  // which the label reported into the one that it needs next.
-  claim if (old self).is_valid() and result is some(order) and known is some(before) {
-    if before.price_to_send(report, prices) is some(price) and report.millivolts >= 2400 {
-      reported = if before.recognizes(report, prices.current) {
-        (old @pictures).row((id, report.showing))
-      } else {
-        none
-      }
-
-      has_started = prices.current?.picture == price.picture
-      (old @pictures).row((id, price.picture)) is some(wanted)
-        and order.carries(transfer.cheapest(reported, wanted, report), report, has_started)
-        and transfer.cheapest(reported, wanted, report).delivers(reported, wanted)
-        and transfer.cheapest(reported, wanted, report).is_cheapest(reported, wanted, report)
-    } else {
-      order is :clean | :sleep(_)
-    }
-  }
-
-  // **No label is left behind.** One with an old price gets at least a piece, or is told to show.
-  claim if (old self).is_valid() and result is some(order) and known is some(before) {
-    is_behind = prices.current is some(price) and price.picture != report.showing
-    if is_behind and report.panel == before.panel and report.millivolts >= 2400 {
-      order is :show(..) or (order is :receive(_, pieces) and not pieces.is_empty())
-    }
-  }
-
-  // A label that reports its current price's picture is no longer stale.
-  claim if result is not none and known is some(before) and report.panel == before.panel {
-    if prices.current?.picture == report.showing {
-      @labels.row(id)?.is_stale_for(prices.current) == false
-    }
-  }
-
-  // The ghosting rules go by the label's own count, and by the time of this waking.
-  claim if result is some(:show(_, _, _, refresh)) and known is some(before) {
-    limit = if quiet_hours.has(now) { 2 } else { 8 }
-    (refresh is :quick) == (report.ghosts < limit and before.recognizes(report, prices.current))
-  }
-
-  claim if result is some(order) and known is some(before) {
-    is_due = quiet_hours.has(now)
-      and report.ghosts >= 3
-      and before.recognizes(report, prices.current)
-      and report.millivolts >= 2400
-    match before.price_to_send(report, prices) {
-      none => (order is :clean) == is_due
-      some(price) => order is :receive(..) | :show(..)
-        or (order is :clean) == (is_due and price.starts - now >= 60s)
-    }
-  }
-
-  // A label that has collected a price wakes within a second of its start.
-  claim if result is some(:sleep(seconds)) and known is some(before) and report.millivolts >= 2400 {
-    if before.price_to_send(report, prices) is some(price) {
-      1s * (seconds - 1) < price.starts - now
-    }
+  // Each answer keeps all the rules in waking_rules.stet.
+  claim if result is some(order) and known is some(label) {
+    prices = (old self).timeline(id, label.schedule, now)
+    it = Exchange { state: old self, id, label, prices, report, order, now }
+    it.is_recorded_in(self)
+      and it.raises_the_count_in(self)
+      and it.confirms_its_price_in(self)
+      and it.shows_at_a_safe_time()
+      and it.limits_ghosting(quiet_hours.has(now))
+      and it.cleans_when_due(quiet_hours.has(now))
+      and it.wakes_on_time()
+      and if (old self).is_valid() { it.carries_the_cheapest_transfer() and it.makes_progress() }
   }
 
   var label = try @labels.get(id)
