@@ -36,8 +36,9 @@ pub fn run(line: [u8]) -> Text {
       set(parse_id(id), parse_name(name), parse_picture(file), parse_time(starts))
     ["CANCEL", id] => cancel(parse_id(id))
     ["STATUS", id] => listing.status(database.state(), parse_id(id), Clock.now())
-    ["LIST"] => list(only_stale: false)
-    ["STALE"] => list(only_stale: true)
+    ["LIST"] => long_listing((state, now) => listing.format(listing.all_labels(state, now), now))
+    ["STALE"] =>
+      long_listing((state, now) => listing.format(listing.labels_in_doubt(state, now), now))
     ["PROMO", name, starts, ends] =>
       add_draft(parse_name(name), parse_time(starts), parse_time(ends))
     ["OFFER", name, id, price, file] =>
@@ -47,7 +48,10 @@ pub fn run(line: [u8]) -> Text {
     ["DROP", name] => drop(parse_name(name), none)
     ["DROP", name, id] => drop(parse_name(name), parse_id(id))
     ["PROMOS"] => listing.promotions(database.state(), Clock.now())
-    ["READY", name] => ready(parse_name(name))
+    ["READY", word] => {
+      name = parse_name(word)
+      long_listing((state, now) => listing.readiness(state, name, now))
+    }
     else => fail Rejection.unknown
   }
 }
@@ -149,22 +153,9 @@ fn check_memory() {
 }
 
 // Labels are answered while a long list is being made.
-fn list(only_stale: Bool) -> Text {
+fn long_listing<E: Copy + Owned>(make: pure fn(State, Moment) -> Text fails E) -> Text {
   (state, now) = (database.state(), Clock.now())
-  cores.compute(() => {
-    entries = if only_stale {
-      listing.stale_labels(state, now)
-    } else {
-      listing.all_labels(state, now)
-    }
-
-    listing.format(entries, now)
-  }) else fail Rejection.busy
-}
-
-fn ready(name: PromotionName) -> Text {
-  (state, now) = (database.state(), Clock.now())
-  cores.compute(() => listing.readiness(state, name, now)) else fail Rejection.busy
+  cores.compute(() => make(state, now)) else fail Rejection.busy
 }
 
 // ## Arguments

@@ -3,7 +3,7 @@ import ./label { Label, LabelId }
 import ./picture { Fingerprint }
 import ./promotion { Phase, Promotion, PromotionName }
 import ./rejection { Rejection }
-import ./schedule { Price }
+import ./schedule { Price, Schedule }
 import ./state { State, price_is_due }
 import ./timeline { LaunchedOffers }
 
@@ -16,14 +16,12 @@ type Stage = waiting | loaded | showing
 
 pub data Entry { id: LabelId, label: Label, current: Price? }
 
-// A price starts on time even if its label never wakes, so the saved schedule may be behind.
 fn entry(id: LabelId, take label: Label, offers: LaunchedOffers, now: Moment) -> Entry {
   claim result.id == id
     and result.label.is_stale(result.current) == (old label).is_stale_for(result.current)
   claim result.current == offers.price_at((old label).schedule, now)
 
   current = offers.price_at(label.schedule, now)
-  label.schedule.advance(now)
   Entry { id, label, current }
 }
 
@@ -49,9 +47,9 @@ pub fn all_labels(state: State, now: Moment) -> List<Entry> {
   entries
 }
 
-// The labels that may show a wrong price. The stale ones come first, from the one whose price
-// started longest ago, and the others are by id.
-pub fn stale_labels(state: State, now: Moment) -> List<Entry> {
+// The labels that may show a wrong price, which STALE lists. The stale ones come first, from the
+// one whose price started longest ago. The early and then the unpriced ones follow, by id.
+pub fn labels_in_doubt(state: State, now: Moment) -> List<Entry> {
   // The list has every label that's stale, early or unpriced at this moment, and no others.
   claim every id: LabelId {
     result.any(listed => listed.id == id)
@@ -73,23 +71,15 @@ pub fn stale_labels(state: State, now: Moment) -> List<Entry> {
     }
   }
 
-  // **A fast clock.** No label is left off if its price is from over a minute in the future.
-  claim every id: LabelId {
-    if state.labels.row(id) is some(saved) and not result.any(listed => listed.id == id) {
-      state.launched_offers(id).price_at(saved.schedule, now) is some(price)
-        and price.starts - now <= 60s
-    }
-  }
-
-  var stale = all_labels(state, now)
-  stale.retain(it => it.standing(now) is not :current)
-  stale.sort_by(it => {
+  var in_doubt = all_labels(state, now)
+  in_doubt.retain(it => it.standing(now) is not :current)
+  in_doubt.sort_by(it => {
     standing = it.standing(now)
     since = if standing is :stale { it.current?.starts } else { none }
     (Int(standing), since else now, it.id)
   })
 
-  stale
+  in_doubt
 }
 
 fn Entry.standing(self, now: Moment) -> Standing {
@@ -107,19 +97,31 @@ pub fn status(state: State, id: LabelId, now: Moment) -> Text {
 }
 
 fn describe(id: LabelId, take label: Label, offers: LaunchedOffers, now: Moment) -> Text {
-  found = entry(id, label, offers, now)
-  is_on_offer = offers.bookings.any(it => it.price_at(now) is not none)
-  hidden: List<Text> = match found.label.schedule.current {
-    some(price) if is_on_offer => ["regular={price.name} starts={price.starts}"]
-    else => []
+  details = regular_lines(label.schedule, offers, now) + promo_lines(offers, now)
+  reply([entry(id, label, offers, now).line(now)] + details)
+}
+
+// A price starts on time even if its label never wakes, so the saved schedule may be behind.
+fn regular_lines(regular: Schedule, offers: LaunchedOffers, now: Moment) -> List<Text> {
+  var lines = List<Text>()
+  if offers.hidden_price_at(regular, now) is some(price) {
+    lines.push(price_line("regular", price))
   }
 
-  upcoming = found.label.schedule.upcoming.map(price => "next={price.name} starts={price.starts}")
-  promos = offers.bookings
+  for price in regular.upcoming {
+    if price.starts > now { lines.push(price_line("next", price)) }
+  }
+
+  lines
+}
+
+fn price_line(role: Str, price: Price) -> Text { "{role}={price.name} starts={price.starts}" }
+
+fn promo_lines(offers: LaunchedOffers, now: Moment) -> List<Text> {
+  offers.bookings
     .filter(it => not it.promotion.has_ended(now))
     .sorted_by(it => it.promotion.starts)
     .map(it => "promo={it.name} price={it.offer.price} {times(it.promotion)}")
-  reply([found.line(now)] + hidden + upcoming + promos)
 }
 
 fn reply(lines: [Text]) -> Text { (["OK {lines.size}"] + lines).join("\n") }

@@ -37,7 +37,7 @@ type Shelf {
 
 type Server { state: State = State.new(), now: Moment = Moment.epoch() }
 
-fn Server.stale_ids(self) -> List<u32> { listing.stale_labels(@state, @now).map(it => it.id) }
+fn Server.stale_ids(self) -> List<u32> { listing.labels_in_doubt(@state, @now).map(it => it.id) }
 
 fn Shelf.panel(self) -> Panel { Panel { width: @device.width, height: @device.height } }
 

@@ -14,6 +14,10 @@ pub type Timeline { pub readonly current: Price?, pub readonly upcoming: List<Pr
 // One label's offers, less its drafts. `resumed` is when the last one that's gone stopped running.
 pub data LaunchedOffers { bookings: List<Booking>, resumed: Moment? }
 
+fn LaunchedOffers.running_at(self, moment: Moment) -> Price? {
+  @bookings.filter_map(it => it.price_at(moment)).first()
+}
+
 pub fn LaunchedOffers.price_at(self, regular: Schedule, moment: Moment) -> Price? {
   claim if @bookings.any(it => it.promotion.runs_at(moment)) {
     @bookings.any(it => it.promotion.runs_at(moment) and it.offer.picture == result?.picture)
@@ -21,12 +25,17 @@ pub fn LaunchedOffers.price_at(self, regular: Schedule, moment: Moment) -> Price
     result?.picture == regular.price_at(moment)?.picture
   }
 
-  if @bookings.filter_map(it => it.price_at(moment)).first() is some(offered) { return offered }
+  if @running_at(moment) is some(offered) { return offered }
 
   var price = try regular.latest_started(moment)
   last_end = @bookings.map(it => it.promotion.ends).filter(ends => ends <= moment).max()
   if (last_end else @resumed) is some(uncovered) { price.starts = max(price.starts, uncovered) }
   price
+}
+
+// The regular price that's in force under a running offer, or none if no offer runs.
+pub fn LaunchedOffers.hidden_price_at(self, regular: Schedule, moment: Moment) -> Price? {
+  if @running_at(moment) is none { none } else { regular.latest_started(moment) }
 }
 
 pub fn LaunchedOffers.timeline(self, regular: Schedule, now: Moment) -> Timeline {
