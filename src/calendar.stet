@@ -33,6 +33,6 @@ pub inline fn change<E: Copy + Owned>(make: saved_state.Edit<State, (), E>) {
 // Returns false if no promotion was due.
 fn advance(edit state: State, edit tx: saved_state.Tx) -> Bool {
   was_due = state.advance_a_promotion(tx.now)
-  if was_due { tx.allow_when_full() }
+  if was_due { tx.allow_when_full() }  // An end gives memory back, and commands wait for this.
   was_due
 }

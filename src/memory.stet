@@ -1,6 +1,9 @@
-// Keeps enough memory free to show the prices that have been accepted.
+// Decides when short memory gives staff `full`, so that enough is left to show the prices that have
+// been accepted.
+import error
 import runtime
 import server/config
+import ./rejection { Rejection }
 
 const least_megabytes = 64
 
@@ -19,7 +22,18 @@ pub fn check_limit() {
   }
 }
 
-// How much has to stay free when staff add data.
-pub fn bytes_to_spare(label_count: Int) -> Int {
-  working_bytes + label_count * spare_bytes_per_label
+// ADD, KEY, SET, PROMO and OFFER are refused before the store is full, since a full one would
+// refuse wakings too.
+pub fn check_room(label_count: Int) {
+  spare_bytes = working_bytes + label_count * spare_bytes_per_label
+  if not config.has_memory_for_growth(spare_bytes) { fail Rejection.full }
+}
+
+// The store may have no memory for a change of any kind, as when many people send pictures at once.
+// That's `full` too, so long as nothing was saved. UNTIL and DROP can draw on its reserve first.
+pub fn reject_if_short<E>(save: fn() fails E | error.Error) {
+  save() catch error.Error(failure) {
+    if failure.cause is :no_memory and failure.had_no_effect() { fail Rejection.full }
+    fail failure
+  }
 }

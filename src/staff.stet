@@ -57,8 +57,6 @@ fn run_commands(edit connection: listener.Connection) {
       match e {
         Rejection(reason) => "ERR {reason.name}"
         LabelAtFault(found) => "ERR {found.fault.name} {found.id}"
-        error.Error(failure) if failure.cause is :no_memory and failure.had_no_effect() =>
-          "ERR full"
         error.Error(failure) => {
           Log.line("can't save a command: {failure}")
           "ERR down"
