@@ -25,10 +25,6 @@ rng = random.Random(1)
 resource.setrlimit(resource.RLIMIT_NOFILE, (resource.getrlimit(resource.RLIMIT_NOFILE)[1],) * 2)
 
 
-class Refused(Exception):
-    """The server didn't start. It holds the exit code."""
-
-
 @contextlib.contextmanager
 def server(folder="data", **settings):
     """Starts the server, and yields it and a signed-in connection."""
@@ -37,8 +33,7 @@ def server(folder="data", **settings):
         [os.environ["PROGRAM"], "--radio", address, "--staff", address, "--data", folder],
         env={**os.environ, "TOKENS": f"ann:{TOKEN}", **settings}, stdout=subprocess.PIPE)
     try:
-        if not process.stdout.readline().startswith(b"listening"):
-            raise Refused(process.wait(30))
+        assert process.stdout.readline().startswith(b"listening"), "the server didn't start"
         yield process, sign_in()
     finally:
         process.kill()
@@ -74,13 +69,30 @@ def upload(width, height, pixels):
     return base64.b64encode(f"P4 {width} {height}\n".encode() + pixels).decode()
 
 
-def offer_picture(staff, label, pixels, start=""):
+def random_upload():
+    return upload(296, 128, rng.randbytes(37 * 128))
+
+
+def speckled(pixels, count):
+    changed = bytearray(pixels)
+    for at in rng.sample(range(len(pixels)), count):
+        changed[at] ^= 0xFF
+    return bytes(changed)
+
+
+def try_set_picture(staff, label, pixels, start=""):
+    """Sends a SET, and returns its reply."""
     file = upload(label.width, label.height, pixels)
     return command(staff, f"SET {label.number} {LONGEST_NAME} {file} {start}")
 
 
 def set_picture(staff, label, pixels, start=""):
-    assert offer_picture(staff, label, pixels, start) == "OK"
+    assert try_set_picture(staff, label, pixels, start) == "OK"
+
+
+def set_pictures(staff, wanted):
+    for label, pixels in wanted.items():
+        set_picture(staff, label, pixels)
 
 
 def wake(wanted):
@@ -110,13 +122,28 @@ def finish(staff, wanted):
 
 
 def update(staff, wanted):
-    for label, pixels in wanted.items():
-        set_picture(staff, label, pixels)
+    set_pictures(staff, wanted)
     return finish(staff, wanted)
 
 
 def written(moment):
     return datetime.datetime.fromtimestamp(moment, datetime.timezone.utc).isoformat()
+
+
+def first_refusal(replies):
+    """Takes replies until one isn't OK, and returns it. Returns OK if they all are."""
+    return next((reply for reply in replies if reply != "OK"), "OK")
+
+
+def promo(staff, name, ends):
+    return command(staff, f"PROMO {name} 2000-01-01T00:00:00Z {written(ends)}")
+
+
+def fill_draft(staff, name, ends, count):
+    """Makes a draft with a new picture for each label. Returns OK, or an offer's refusal."""
+    assert promo(staff, name, ends) == "OK"
+    replies = (command(staff, f"OFFER {name} {n} 1.49 {random_upload()}") for n in range(count))
+    return first_refusal(replies)
 
 
 def repriced(staff, count, width, height):
@@ -126,8 +153,7 @@ def repriced(staff, count, width, height):
         label.screen = rng.randbytes(len(label.screen))
     update(staff, {label: label.screen for label in labels})
     wanted = {label: rng.randbytes(len(label.screen)) for label in labels}
-    for label, pixels in wanted.items():
-        set_picture(staff, label, pixels)
+    set_pictures(staff, wanted)
     return wanted
 
 
