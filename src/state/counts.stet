@@ -19,6 +19,9 @@ spec fn State.has_counts_of(self, before: State) -> Bool {
 
 // Saves the count of a label that's about to lose its row or its key.
 fn State.set_count_aside(edit self, id: LabelId, label: Label) {
+  spec place = (id, picture.fingerprint_of(label.key))
+  claim @counts.row(place) == label.last_answered() and @counts.differs_only_at(old @counts, place)
+
   @counts.put((id, picture.fingerprint_of(label.key)), label.count())
 }
 
